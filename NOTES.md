@@ -1,0 +1,22 @@
+# Notes
+
+## Open questions
+- **Which white pixels count against the owner's allowance?** Product photos often have a white
+  backdrop already, which would use up any allowance. So a pixel counts only if brightening is to
+  blame: it ends up pure white (255, 255, 255), and wouldn't with the brighten steps left out.
+- **Does one clipped channel count as burning out?** The spec says "pure white", so it doesn't. A
+  strong red can lose detail without any easing.
+- **What's a "plain pixel grid"?** We take it to be a PPM file with 8 bits to a channel, in either
+  its binary or its text form.
+- **How much is allowed if the owner doesn't say?** We chose 0.5% of each picture's pixels.
+
+## Rules that must always hold
+1. An empty recipe gives me every pixel back unchanged.
+2. The fast version gives exactly the picture that I'd get by running each step on each pixel in
+   turn. Neither merging nor SIMD changes a single value.
+3. Brightening never pushes more of a picture to pure white than I allow.
+4. Brightening is reduced only when it would break that limit, and no further than it has to be.
+   Every picture whose brightening was reduced is listed, and no other.
+5. My white backdrop stays white.
+6. My originals are never changed, and I never get a half-written picture.
+7. A picture that can't be adjusted is reported, and doesn't stop the others.
