@@ -1,0 +1,36 @@
+// Reads a recipe: one step to a line, such as `brighten 20`, with `#` starting a comment.
+import ./steps { Percent, Step, Tone }
+
+pub table Problem | message: Str {
+  not_a_step      | "expected a step and an amount, such as 'brighten 20'"
+  unknown_step    | "the steps are brighten, darken, warm, cool, contrast, soften and mute"
+  bad_amount      | "the amount has to be a whole number from 0 to 100"
+}
+
+pub data InvalidLine { number: Int, problem: Problem }
+
+fn parse_step(words: [Str]) -> Step {
+  [name, digits] = words else fail Problem.not_a_step
+  number = digits.trim_suffix("%").parse_digits(10) else fail Problem.bad_amount
+  amount = Percent.of(number) else fail Problem.bad_amount
+  lower_name = name.lower_ascii()
+  if lower_name == "mute" { return :mute(amount) }
+  :tone(Tone.from_name(lower_name) else fail Problem.unknown_step, amount)
+}
+
+pub fn parse(text: Str) -> List<Step> {
+  var recipe = List<Step>()
+
+  // Some editors on Windows begin a file with a byte-order mark.
+  for index, line in text.trim_prefix("\u{feff}").lines() {
+    (content, _) = line.cut('#')
+    if content.is_blank() { continue }
+    step = parse_step(content.words().list()) catch problem {
+      fail InvalidLine { number: index + 1, problem }
+    }
+
+    recipe.push(step)
+  }
+
+  recipe
+}
