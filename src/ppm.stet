@@ -1,0 +1,125 @@
+// Reads and writes PPM pictures with 8 bits to a channel, in binary (P6) or as text (P3).
+must only panic explicitly
+
+pub type Form = binary | text
+
+// The header is kept as it came, comments and all. A binary file is used where it was read, so its
+// pixels are never copied.
+pub type Picture {
+  form: Form,
+  bytes: List<u8>,  // The header, and then the pixels.
+  header_size: Size,
+} where header_size <= bytes.size
+
+pub table Problem | message: Str {
+  not_ppm         | "it isn't a PPM picture (P6 or P3)"
+  bad_header      | "its header needs a width, a height and a maximum value, all above 0"
+  not_8_bit       | "its maximum value isn't 255"
+  bad_level       | "it has a value that isn't a number from 0 to 255"
+  cut_short       | "it ends before its last pixel"
+  extra_data      | "it goes on after its last pixel"
+}
+
+const spaces = ascii_set(" \t\r\n\u{b}\u{c}")
+const digits = ascii_set("0123456789")
+const line_ends = ascii_set("\r\n")
+
+// Returns where the next word starts, past any spaces and comments.
+fn skip_blanks(file: [u8], from: Size) -> Size {
+  require from <= file.size
+  claim from <= result <= file.size
+
+  var at = file.skip(from, spaces)
+  while at < file.size and file[at] == '#' {
+    comment_size = file[at..].find_in(line_ends) else return file.size
+    at = file.skip(at + comment_size, spaces)
+  }
+
+  at
+}
+
+// Reads a number that comes after at least one space or comment, and moves `at` past it.
+fn read_number(file: [u8], edit at: Size) -> Int? {
+  require at <= file.size
+  claim at <= file.size
+
+  start = skip_blanks(file, at)
+  if start == at { return none }
+  at = file.skip(start, digits)
+  file[start..at].parse_digits(10)
+}
+
+fn read_header_number(file: [u8], edit at: Size) -> Int {
+  require at <= file.size
+  claim at <= file.size
+
+  number = read_number(file, edit at) else fail Problem.bad_header
+  if number == 0 { fail Problem.bad_header }
+  number
+}
+
+// Returns the header followed by the levels as bytes. The list only grows as levels are found, so a
+// header can't ask for memory that the file doesn't back up.
+fn read_text_levels(file: [u8], header_size: Size, count: Int) -> List<u8> {
+  require 1 <= header_size <= file.size
+  claim if succeeds { result.size == header_size + max(count, 0) }
+
+  var bytes = copy file[..header_size], at: Size = header_size - 1
+  for _ in 0..count {
+    if skip_blanks(file, at) == file.size { fail Problem.cut_short }
+    number = read_number(file, edit at) else fail Problem.bad_level
+    bytes.push(u8.of(number) else fail Problem.bad_level)
+  }
+
+  if skip_blanks(file, at) < file.size { fail Problem.extra_data }
+  bytes
+}
+
+pub fn decode(take file: List<u8>) -> Picture {
+  form: Form = if file.starts_with("P6") {
+    :binary
+  } else if file.starts_with("P3") {
+    :text
+  } else {
+    fail Problem.not_ppm
+  }
+
+  var at: Size = 2
+  width = read_header_number(file, edit at)
+  height = read_header_number(file, edit at)
+  if read_header_number(file, edit at) != 255 { fail Problem.not_8_bit }
+
+  // Exactly one space ends the header, since the first pixel may look like another.
+  if not spaces.has(file.get(at) else fail Problem.cut_short) { fail Problem.bad_header }
+  header_size = at + 1
+
+  // No file is long enough for a count that overflows.
+  pixel_count = width.checked_mul(height) else fail Problem.cut_short
+  level_count = pixel_count.checked_mul(3) else fail Problem.cut_short
+  match form {
+    :binary => {
+      if file.size - header_size < level_count { fail Problem.cut_short }
+      if file.size - header_size > level_count { fail Problem.extra_data }
+      Picture { form, bytes: file, header_size }
+    }
+    :text => Picture { form, bytes: read_text_levels(file, header_size, level_count), header_size }
+  }
+}
+
+// Lends out the red, green and blue of each pixel in turn.
+pub fn Picture.edit_pixels<T: Plain>(edit self, change: fn(edit [u8]) -> T) -> T {
+  change(edit @bytes[@header_size..])
+}
+
+// The text form gets one pixel to a line, which keeps within the format's 70 columns.
+pub fn Picture.encode(take self) -> List<u8> {
+  if @form is :binary { return @bytes }
+
+  var file = copy @bytes[..@header_size]
+  for index, level in @bytes[@header_size..] {
+    file.extend_number(level, 10)
+    file.push(if index % 3 == 2 { '\n' } else { ' ' })
+  }
+
+  file
+}
