@@ -108,3 +108,22 @@ pub fn adjust_pixel(recipe: [Step], strength: Strength, pixel: Pixel) -> Pixel {
   for step in recipe { adjusted = step.apply(strength, adjusted) }
   adjusted
 }
+
+// `pixels` has the red, green and blue of each pixel in turn.
+pub fn pixel_at(pixels: [u8], index: Size) -> Pixel {
+  require index < pixels.size / 3
+
+  Pixel { red: pixels[3 * index], green: pixels[3 * index + 1], blue: pixels[3 * index + 2] }
+}
+
+pub fn adjust_pixels(recipe: [Step], strength: Strength, edit pixels: [u8]) {
+  require pixels.size % 3 == 0
+  claim if recipe.is_empty() { pixels == old pixels }
+
+  for index in 0..pixels.size / 3 {
+    pixel = adjust_pixel(recipe, strength, pixel_at(pixels, index))
+    pixels[3 * index] = pixel.red
+    pixels[3 * index + 1] = pixel.green
+    pixels[3 * index + 2] = pixel.blue
+  }
+}
