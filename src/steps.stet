@@ -100,12 +100,23 @@ pub spec fn is_no_darker(pixel: Pixel, other: Pixel) -> Bool {
   pixel.red >= other.red and pixel.green >= other.green and pixel.blue >= other.blue
 }
 
+pub spec fn after_steps(recipe: [Step], strength: Strength, pixel: Pixel) -> Pixel {
+  last = recipe.last() else return pixel
+  last.apply(strength, after_steps(recipe[..recipe.size - 1], strength, pixel))
+}
+
 pub fn adjust_pixel(recipe: [Step], strength: Strength, pixel: Pixel) -> Pixel {
+  claim result == after_steps(recipe, strength, pixel)
   claim if recipe.is_empty() { result == pixel }
   claim if pixel == white { result == white }
 
   var adjusted = pixel
-  for step in recipe { adjusted = step.apply(strength, adjusted) }
+  for at, step in recipe {
+    invariant adjusted == after_steps(recipe[..at], strength, pixel)
+
+    adjusted = step.apply(strength, adjusted)
+  }
+
   adjusted
 }
 
