@@ -8,6 +8,7 @@ import system
 import ./ppm
 import ./recipe
 import ./steps { Step }
+import ./vector
 
 // Applies the recipe to each .ppm picture in the folder PHOTOS, and saves the results in OUT.
 data Options {
@@ -59,7 +60,7 @@ fn prepare(options: Options) -> Batch {
 fn Batch.adjust(self, name: Str) -> Outcome {
   var picture = ppm.decode(@photos.read(name))
   picture.edit_pixels(
-    (edit pixels) => steps.adjust_pixels(@recipe, steps.full_strength, edit pixels)
+    (edit pixels) => vector.adjust_pixels(@recipe, steps.full_strength, edit pixels)
   )
   @out.save(name, picture.encode())
   :adjusted

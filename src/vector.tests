@@ -1,0 +1,55 @@
+import random
+
+fn noise(pixel_count: Size, seed: u64) -> List<u8> {
+  var rng = random.new(seed)
+  List.filled_by(3 * pixel_count, _ => u8(rng.below(256)))
+}
+
+fn expect_plain_answer(recipe: [Step], strength: Strength, original: [u8]) {
+  var fast = copy original, plain = copy original
+  adjust_pixels(recipe, strength, edit fast)
+  steps.adjust_pixels(recipe, strength, edit plain)
+  expect fast == plain
+}
+
+test "any recipe gives the plain version's pixels" (
+  recipe: List<Step>,
+  strength: Strength,
+  seed: u64,
+) {
+  expect_plain_answer(recipe, strength, noise(300, seed))
+}
+
+test "sizes around the edge of a vector and of a block" {
+  size = each(
+    0,
+    1,
+    lanes - 1,
+    lanes + 1,
+    block_pixels - 1,
+    block_pixels,
+    block_pixels + 1,
+    3 * block_pixels + 7,
+  )
+  recipe: List<Step> = [:tone(:brighten, 20), :tone(:warm, 40), :mute(30), :tone(:contrast, 50)]
+  expect_plain_answer(recipe, 80, noise(size, 1))
+}
+
+test "every entry of any curve is found" (seed: u64) {
+  var curve = [u8(0); 256], plane = [u8(0); block_pixels]
+  curve[..].copy_from(noise(256, seed)[..256])
+  for i in 0..block_pixels { plane[i] = u8(i % 256) }
+  look_up(curve, edit plane)
+  for i in 0..block_pixels { expect plane[i] == curve[i % 256] }
+}
+
+test "every amount of muting, on the colors that come nearest to overflowing a lane" {
+  var corners = List<u8>()
+  for red in [0, 1, 254, 255] {
+    for green in [0, 1, 254, 255] {
+      for blue in [0, 1, 254, 255] { corners.extend([u8(red), u8(green), u8(blue)]) }
+    }
+  }
+
+  for amount in 0..=100 { expect_plain_answer([:mute(amount)], 100, corners) }
+}
