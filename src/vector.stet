@@ -6,7 +6,7 @@ import ./merge { Curve, Pass }
 import ./steps { Percent, Step, Strength }
 
 const block_pixels = 1024
-const block_bytes = 3 * block_pixels
+pub const block_bytes = 3 * block_pixels
 const lanes = 32
 
 type Plane = [u8; block_pixels]
@@ -27,12 +27,12 @@ simd fn Block.load_whole(edit self, pixels: [u8]) {
   }
 }
 
-// A picture's last block may be short, and is filled up with white.
+// A picture's last block may be short. Its padding is worked on, but never stored or counted.
 fn Block.load(edit self, pixels: [u8]) {
   require pixels.size <= block_bytes
 
   if pixels.size == block_bytes { return @load_whole(pixels) }
-  var padded = [u8(255); block_bytes]
+  var padded = [u8(0); block_bytes]
   padded[..pixels.size].copy_from(pixels)
   @load_whole(padded)
 }
@@ -109,6 +109,27 @@ fn Block.run(edit self, passes: [Pass]) {
       :mute(amount) => @mute(amount)
     }
   }
+}
+
+simd fn Block.count_white(self, pixel_count: Size) -> Size {
+  require pixel_count <= block_pixels
+
+  var count: u16 = 0
+  for i in 0..pixel_count {
+    count += if (@red[i] & @green[i] & @blue[i]) == 255 { 1 } else { 0 }
+  }
+
+  count
+}
+
+// Returns how many of these pixels, a block's worth at most, the passes would leave pure white.
+pub fn count_white(passes: [Pass], pixels: [u8]) -> Size {
+  require pixels.size <= block_bytes
+
+  var block = Block {}
+  block.load(pixels)
+  block.run(passes)
+  block.count_white(pixels.size / 3)
 }
 
 pub fn adjust_pixels(recipe: [Step], strength: Strength, edit pixels: [u8]) {

@@ -53,3 +53,11 @@ test "every amount of muting, on the colors that come nearest to overflowing a l
 
   for amount in 0..=100 { expect_plain_answer([:mute(amount)], 100, corners) }
 }
+
+test "a pixel is counted as white only if all three channels end at 255" {
+  pixels: List<u8> = [255, 255, 255, 254, 255, 255, 255, 254, 255, 255, 255, 254, 128, 128, 128]
+  expect count_white([], pixels) == 1
+  expect count_white(merge.merge([:tone(:brighten, 1)], 100), pixels) == 4
+  expect count_white(merge.merge([:tone(:brighten, 100)], 100), pixels) == 5
+  expect count_white([], List.filled(block_bytes, u8(255))) == block_pixels
+}

@@ -1,0 +1,106 @@
+import random
+
+fn grays(levels: [u8]) -> List<u8> { levels.flat_map(level => List.filled(3, level)) }
+
+fn easing_of(recipe: [Step], allowance: Allowance, original: [u8]) -> Easing? {
+  var pixels = copy original
+  adjust(recipe, allowance, edit pixels)
+}
+
+const brighten_50: List<Step> = [:tone(:brighten, 50)]
+
+test "brightening stops just short of one pixel too many" {
+  // 200 rounds to 255 from a gain of 27.25%, which is 54.5% of the 50.
+  var pixels = grays([100, 200, 240, 250])
+  expect adjust(brighten_50, 50, edit pixels)
+    == Easing { strength: 54, burned_in_full: 3, allowed: 2 }
+  expect pixels == grays([127, 254, 255, 255])
+}
+
+test "exactly the allowance isn't too many" {
+  expect easing_of(brighten_50, 25, grays([10, 20, 30, 250])) is none
+  expect easing_of(brighten_50, 24.9999, grays([10, 20, 30, 250])) is not none
+  expect easing_of(brighten_50, 100, grays([250, 250])) is none
+}
+
+test "white that brightening didn't cause isn't held against it" {
+  expect easing_of(brighten_50, 0, grays([255, 255, 255, 100])) is none
+  expect easing_of([:tone(:brighten, 50), :tone(:contrast, 100)], 0, grays([253, 100])) is none
+  expect easing_of([:tone(:contrast, 100)], 0, grays([253])) is none
+}
+
+test "one or two clipped channels aren't pure white" {
+  expect easing_of(brighten_50, 0, [250, 250, 100, 250, 10, 10]) is none
+}
+
+test "a later step can't hide a burned highlight" {
+  later =
+    each(Step.tone(:warm, 100), Step.tone(:darken, 100), Step.tone(:soften, 100), Step.mute(50))
+  expect easing_of(brighten_50 + [later], 0, grays([200]))?.burned_in_full == 1
+}
+
+test "the other steps still run when no brightening is left" {
+  var pixels = grays([254, 128])
+  expect adjust([:tone(:brighten, 100), :tone(:darken, 100)], 0, edit pixels)?.strength == 0
+  expect pixels == grays([253, 64])
+}
+
+// The model runs the plain version on the whole picture, at every strength from the top down.
+fn plain_picture(recipe: [Step], strength: Strength, original: [u8]) -> List<u8> {
+  var pixels = copy original
+  steps.adjust_pixels(recipe, strength, edit pixels)
+  pixels
+}
+
+fn newly_white(before: [u8], after: [u8]) -> Size {
+  var count: Size = 0
+  for at in 0..after.size by 3 {
+    if after[at..at + 3] == [255, 255, 255] and before[at..at + 3] != [255, 255, 255] { count += 1 }
+  }
+
+  count
+}
+
+fn expect_model_answer(recipe: [Step], percent: steps.Percent, original: [u8]) {
+  var pixels = copy original
+  easing = adjust(recipe, Allowance.units(percent * 10_000), edit pixels)
+
+  allowed = original.size / 3 * percent / 100
+  unbrightened =
+    plain_picture(recipe.filter(step => step is not :tone(:brighten, _)), 100, original)
+  burned_in_full = newly_white(unbrightened, plain_picture(recipe, 100, original))
+  var strength = 100
+  while newly_white(unbrightened, plain_picture(recipe, strength, original)) > allowed {
+    strength -= 1
+  }
+
+  expect pixels == plain_picture(recipe, strength, original)
+  expect easing == if strength == 100 { none } else { Easing { strength, burned_in_full, allowed } }
+}
+
+fn bright_noise(pixel_count: Size, darkest: u8, seed: u64) -> List<u8> {
+  var rng = random.new(seed)
+  List.filled_by(3 * pixel_count, _ => u8(255 - rng.below(256 - Int(darkest))))
+}
+
+type FewSteps = List<Step> where it.size <= 3
+
+test "any recipe is eased as the model says" (
+  before: FewSteps,
+  amount: steps.Percent,
+  after: FewSteps,
+  percent: steps.Percent,
+  seed: u64,
+) {
+  recipe = before + [Step.tone(:brighten, amount)] + after
+  expect_model_answer(recipe, percent, bright_noise(30, 170, seed) + grays([255, 254, 0]))
+}
+
+test "dark, white and burning blocks in one picture" {
+  size = vector.block_bytes / 3
+  picture = List.filled(3 * size, u8(40))
+    + bright_noise(size, 180, 1)
+    + List.filled(3 * size + 30, u8(255))
+    + bright_noise(200, 230, 2)
+  expect_model_answer([:tone(:brighten, 30), :mute(20)], each(0, 5, 20), picture)
+}
