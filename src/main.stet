@@ -1,29 +1,40 @@
-// adjust RECIPE PHOTOS OUT
+// adjust RECIPE PHOTOS OUT [--allow-white PERCENT]
 //
-// Applies a recipe to each picture in one folder, and saves the results in another.
+// Applies a recipe to each picture in one folder, saves the results in another, and lists the
+// pictures whose brightening had to be reduced.
 import cli
 import cores
 import io
+import printf
 import system
+import ./highlights { Allowance, Easing }
 import ./ppm
 import ./recipe
 import ./steps { Step }
-import ./vector
 
 // Applies the recipe to each .ppm picture in the folder PHOTOS, and saves the results in OUT.
 data Options {
-  recipe: cli.File,  // a text file with one step to a line, such as "brighten 20"
-  photos: cli.File,  // the folder of originals, which are never changed
-  out: cli.File,     // the folder for the new pictures, which is made if it's missing
+  recipe: cli.File,            // a text file with one step to a line, such as "brighten 20"
+  photos: cli.File,            // the folder of originals, which are never changed
+  out: cli.File,               // the folder for the new pictures, which is made if it's missing
+  allowance: Allowance = 0.5,  // how much of a picture brightening may push to pure white
 }
 
-Options is cli.Cli { recipe as "RECIPE", photos as "PHOTOS", out as "OUT" }
+Options is cli.Cli {
+  recipe as "RECIPE", photos as "PHOTOS", out as "OUT", allowance as "--allow-white PERCENT"
+}
 
 // Everything that's settled before the first picture is touched.
-type Batch { recipe: List<Step>, photos: io.Folder, out: io.Folder, names: List<Text> }
+type Batch {
+  recipe: List<Step>,
+  allowance: Allowance,
+  photos: io.Folder,
+  out: io.Folder,
+  names: List<Text>,
+}
 
 type CannotStart { message: Text }
-type Outcome = adjusted | failed(message: Text)
+type Outcome = adjusted | eased(Easing) | failed(message: Text)
 
 const some_failed_code = 1
 const cannot_start_code = 2
@@ -54,16 +65,14 @@ fn prepare(options: Options) -> Batch {
     fail CannotStart { message: "PHOTOS and OUT are one folder, so the originals would be lost" }
   }
 
-  Batch { recipe: recipe_steps, photos, out, names }
+  Batch { recipe: recipe_steps, allowance: options.allowance, photos, out, names }
 }
 
 fn Batch.adjust(self, name: Str) -> Outcome {
   var picture = ppm.decode(@photos.read(name))
-  picture.edit_pixels(
-    (edit pixels) => vector.adjust_pixels(@recipe, steps.full_strength, edit pixels)
-  )
+  easing = picture.edit_pixels((edit pixels) => highlights.adjust(@recipe, @allowance, edit pixels))
   @out.save(name, picture.encode())
-  :adjusted
+  if easing is some(reduced) { :eased(reduced) } else { :adjusted }
 }
 
 fn Batch.adjust_all(self) -> List<Outcome> {
@@ -77,11 +86,18 @@ fn Batch.adjust_all(self) -> List<Outcome> {
 
 fn print_message(message: Str) { Log.line("adjust: {system.unquoted_line(message)}") }
 
+fn easing_line(name: Str, easing: Easing) -> Text {
+  "{printf.replace_control_chars(name)}: brightening reduced to {easing.strength}% "
+    + "(burned pixels: {easing.burned_in_full.with_commas()} at 100%, "
+    + "{easing.allowed.with_commas()} allowed)"
+}
+
 // Prints what became of the pictures, and returns the exit code.
-fn report(outcomes: [Outcome]) -> u8 {
-  for outcome in outcomes {
+fn report(names: [Text], outcomes: [Outcome]) -> u8 {
+  for index, outcome in outcomes {
     match outcome {
       :adjusted => {}
+      :eased(easing) => Console.print(easing_line(names[index], easing))
       :failed(message) => print_message(message)
     }
   }
@@ -102,5 +118,5 @@ fn main() -> u8 {
     return cannot_start_code
   }
 
-  report(batch.adjust_all())
+  report(batch.names, batch.adjust_all())
 }

@@ -40,6 +40,44 @@ test "an empty recipe changes nothing" with scenarios {
   })
 }
 
+const plate = "P3\n4 1\n255\n100 100 100\n220 220 220\n240 240 240\n255 255 255\n"
+
+test "just the pictures that were eased are listed, in order of name" with scenarios {
+  with_shop(() => {
+    write_file("in/plate.ppm", plate)
+    write_file("in/a\nspoon.ppm", "P3 1 1 255 254 254 254")
+    expect run_command("look in out") == CommandResult {
+      stdout: "a\u{fffd}spoon.ppm: brightening reduced to 0% (burned pixels: 1 at 100%, 0 allowed)\n"
+        + "plate.ppm: brightening reduced to 24% (burned pixels: 2 at 100%, 0 allowed)\n",
+      stderr: "adjust: wrote 4 of 4 pictures\n",
+    }
+
+    expect read_file("out/plate.ppm")
+      == "P3\n4 1\n255\n106 106 106\n233 233 233\n254 254 254\n255 255 255\n"
+    expect read_file("out/mug.ppm") == "P3\n2 1\n255\n125 125 125\n250 125 0\n"
+  })
+}
+
+test "the owner sets the allowance" with scenarios {
+  with_shop(() => {
+    write_file("in/plate.ppm", plate)
+    expect run_command("look in out --allow-white 49.9").stdout
+      == "plate.ppm: brightening reduced to 62% (burned pixels: 2 at 100%, 1 allowed)\n"
+    expect run_command("look in out --allow-white 50")
+      == CommandResult { stderr: "adjust: wrote 3 of 3 pictures\n" }
+    expect run_command("look in out --allow-white={each("100.1", "-1", "few")}").exit_code == 2
+  })
+}
+
+test "by default, one pixel in 200 may burn" with scenarios {
+  with_shop(() => {
+    write_file("in/fine.ppm", "P3 200 1 255" + " 250".repeat(3) + " 9".repeat(597))
+    write_file("in/over.ppm", "P3 199 1 255" + " 250".repeat(3) + " 9".repeat(594))
+    expect run_command("look in out").stdout
+      == "over.ppm: brightening reduced to 7% (burned pixels: 1 at 100%, 0 allowed)\n"
+  })
+}
+
 test "a damaged picture is reported, and the others are still written" with scenarios {
   with_shop(() => {
     write_file("in/bowl.ppm", "P6 2 2 255 abc")
