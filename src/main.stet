@@ -12,6 +12,10 @@ import ./ppm
 import ./recipe
 import ./steps { Step }
 
+// Pictures are only ever saved whole, and only once the two folders are known to differ.
+claim never uses files except [files.read, io.Folder.open_or_create, io.Folder.save]
+claim before io.Folder.save(_, _, _, _, _) { io.is_same_file returned false }
+
 // Applies the recipe to each .ppm picture in the folder PHOTOS, and saves the results in OUT.
 data Options {
   recipe: cli.File,            // a text file with one step to a line, such as "brighten 20"
