@@ -20,3 +20,18 @@
 5. My white backdrop stays white.
 6. My originals are never changed, and I never get a half-written picture.
 7. A picture that can't be adjusted is reported, and doesn't stop the others.
+
+## Other rules that a user would notice
+- Only files directly in PHOTOS are read, and `.ppm` may be in capitals. Subfolders, other kinds of
+  file and names that start with a dot are passed over. A folder with no pictures is an error.
+- A picture that's a symbolic link, in PHOTOS or in OUT, is reported and not followed.
+- OUT is made if it's missing. It can't be the same folder as PHOTOS.
+- A picture that fails leaves any earlier version of it in OUT.
+- A new picture keeps the original's form and header, comments included. The text form is written
+  one pixel to a line, without any comments that were among its pixels.
+- A file with anything after its last pixel, such as a second picture, is refused. The text form may
+  end with spaces and comments.
+- A step's name may be in capitals, and its amount may end with `%`. A mistake in the recipe stops
+  the run before anything is written.
+- The allowance has up to four decimal places, and rounds down to whole pixels.
+- The list is printed in order of name, once the whole batch is done.
