@@ -74,7 +74,7 @@ fn prepare(options: Options) -> Batch {
 
 fn Batch.adjust(self, name: Str) -> Outcome {
   var picture = ppm.decode(@photos.read(name))
-  easing = picture.edit_pixels((edit pixels) => highlights.adjust(@recipe, @allowance, edit pixels))
+  easing = highlights.adjust(@recipe, @allowance, edit picture.pixels())
   @out.save(name, picture.encode())
   if easing is some(reduced) { :eased(reduced) } else { :adjusted }
 }

@@ -1,5 +1,5 @@
 // Reads and writes PPM pictures with 8 bits to a channel, in binary (P6) or as text (P3).
-must only panic explicitly
+must not panic
 
 pub type Form = binary | text
 
@@ -106,10 +106,8 @@ pub fn decode(take file: List<u8>) -> Picture {
   }
 }
 
-// Lends out the red, green and blue of each pixel in turn.
-pub fn Picture.edit_pixels<T: Plain>(edit self, change: fn(edit [u8]) -> T) -> T {
-  change(edit @bytes[@header_size..])
-}
+// The red, green and blue of each pixel in turn.
+pub fn Picture.pixels(self) -> edit [u8] { @bytes[@header_size..] }
 
 // The text form gets one pixel to a line, which keeps within the format's 70 columns.
 pub fn Picture.encode(take self) -> List<u8> {

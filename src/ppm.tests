@@ -1,6 +1,6 @@
 fn pixels_of(file: [u8]) -> List<u8> {
   picture = decode(file)
-  copy picture.bytes[picture.header_size..]
+  copy picture.pixels()
 }
 
 test "both forms give the same pixels" {
@@ -20,7 +20,7 @@ test "a binary file is written back byte for byte" (pixels: List<[u8; 3]>, last:
 
 test "a text file is written back as text, with its edits" {
   var picture = decode("P3 # kept\n1 2 255\n0 007 255   1 2 3".bytes)
-  _ = picture.edit_pixels((edit pixels) => replace(edit pixels[5], 30))
+  picture.pixels()[5] = 30
   expect picture.encode() == "P3 # kept\n1 2 255\n0 7 255\n1 2 30\n".bytes
 }
 
