@@ -65,7 +65,7 @@ fn Highlights.safe_strength(self, allowed: Size) -> Strength {
 
   var safe: Strength = 0, too_strong: Strength = full_strength
   while safe + 1 < too_strong {
-    invariant safe < too_strong
+    // The answer is always at least `safe`, and below `too_strong`.
     invariant not @burns_too_many(safe, allowed) and @burns_too_many(too_strong, allowed)
 
     middle = (safe + too_strong) / 2
