@@ -7,7 +7,10 @@ import ./steps { Percent, Step, Strength }
 
 const block_pixels = 1024
 pub const block_bytes = 3 * block_pixels
-const lanes = 32
+
+// A row is one vector with AVX-512, and two with AVX2.
+const lanes = 64
+type Row = [u8; lanes]
 
 type Plane = [u8; block_pixels]
 
@@ -17,48 +20,132 @@ type Block {
   blue: Plane = [0; block_pixels],
 }
 
+inline fn row_at(bytes: [u8], at: Size) -> Row {
+  require at + lanes <= bytes.size
+
+  var row = [u8(0); lanes]
+  for k in 0..lanes { row[k] = bytes[at + k] }
+  row
+}
+
+inline fn put_row(edit bytes: [u8], at: Size, row: Row) {
+  require at + lanes <= bytes.size
+
+  for k in 0..lanes { bytes[at + k] = row[k] }
+}
+
+// Takes a lane from each of the rows in turn.
+inline fn weave(first: Row, second: Row, third: Row) -> Row {
+  var row = [u8(0); lanes]
+  for k in 0..lanes {
+    row[k] = if k % 3 == 0 { first[k] } else if k % 3 == 1 { second[k] } else { third[k] }
+  }
+
+  row
+}
+
+inline fn rotate(row: Row, first_lane: Int) -> Row {
+  require 0 <= first_lane < lanes
+
+  var rotated = [u8(0); lanes]
+  for k in 0..lanes { rotated[k] = row[(k + first_lane) % lanes] }
+  rotated
+}
+
+// 64 pixels fill three rows, and 64 leaves 1 when it's divided by 3. So each lane has a red in one
+// of those rows, a green in another and a blue in the third, and blends can sort them, which cost
+// far less than shuffles. Rotating then brings a pixel's green and blue into its red's lane.
+//
+// That leaves the 64 pixels out of order, which no pass minds.
 simd fn Block.load_whole(edit self, pixels: [u8]) {
   require pixels.size == block_bytes
 
-  for i in 0..block_pixels {
-    @red[i] = pixels[3 * i]
-    @green[i] = pixels[3 * i + 1]
-    @blue[i] = pixels[3 * i + 2]
+  for at in 0..block_pixels by lanes {
+    first = row_at(pixels, 3 * at)
+    second = row_at(pixels, 3 * at + lanes)
+    third = row_at(pixels, 3 * at + 2 * lanes)
+    put_row(edit @red, at, weave(first, third, second))
+    put_row(edit @green, at, rotate(weave(second, first, third), 1))
+    put_row(edit @blue, at, rotate(weave(third, second, first), 2))
   }
 }
 
-// A picture's last block may be short. Its padding is worked on, but never stored or counted.
+simd fn Block.store_whole(self, edit pixels: [u8]) {
+  require pixels.size == block_bytes
+
+  for at in 0..block_pixels by lanes {
+    red = row_at(@red, at)
+    green = rotate(row_at(@green, at), lanes - 1)
+    blue = rotate(row_at(@blue, at), lanes - 2)
+    put_row(edit pixels, 3 * at, weave(red, green, blue))
+    put_row(edit pixels, 3 * at + lanes, weave(green, blue, red))
+    put_row(edit pixels, 3 * at + 2 * lanes, weave(blue, red, green))
+  }
+}
+
+// A picture's last block may be short. It's padded with white, which every step leaves white.
 fn Block.load(edit self, pixels: [u8]) {
   require pixels.size <= block_bytes
 
   if pixels.size == block_bytes { return @load_whole(pixels) }
-  var padded = [u8(0); block_bytes]
+  var padded = [u8(255); block_bytes]
   padded[..pixels.size].copy_from(pixels)
   @load_whole(padded)
 }
 
-simd fn Block.store(self, edit pixels: [u8]) {
+fn Block.store(self, edit pixels: [u8]) {
   require pixels.size <= block_bytes
 
-  for i in 0..pixels.size / 3 {
-    pixels[3 * i] = @red[i]
-    pixels[3 * i + 1] = @green[i]
-    pixels[3 * i + 2] = @blue[i]
+  if pixels.size == block_bytes { return @store_whole(edit pixels) }
+  var padded = [u8(0); block_bytes]
+  @store_whole(edit padded)
+  pixels.copy_from(padded[..pixels.size])
+}
+
+fn plain_look_up(curve: Curve, edit plane: Plane) {
+  for i in 0..block_pixels { plane[i] = curve[plane[i]] }
+}
+
+// Replaces each level with `curve[level]`.
+simd fn look_up(curve: Curve, edit plane: Plane) {
+  tested claim same as plain_look_up
+
+  if has_avx512() { look_up_wide(curve, edit plane) } else { look_up_narrow(curve, edit plane) }
+}
+
+// With AVX-512, one shuffle picks from half of the curve.
+inline fn look_up_wide(curve: Curve, edit plane: Plane) {
+  var dark_half = [u8(0); 128], light_half = [u8(0); 128]
+  for k in 0..128 { dark_half[k] = curve[k] }
+  for k in 0..128 { light_half[k] = curve[128 + k] }
+
+  for at in 0..block_pixels by lanes {
+    levels = row_at(plane, at)
+    var dark = [u8(0); lanes], light = [u8(0); lanes]
+    for k in 0..lanes {
+      dark[k] = dark_half[Int(levels[k] & 127)]
+      light[k] = light_half[Int(levels[k] & 127)]
+    }
+
+    for k in 0..lanes {
+      plane[at + k] = if levels[k] < 128 { dark[k] } else { light[k] }
+    }
   }
 }
+
+const narrow_lanes = 32
 
 // A byte shuffle: it picks from 16 entries, and gives 0 for an index whose top bit is set.
 inline fn shuffle(row: [u8; 16], index: u8) -> u8 {
   if index < 128 { row[Int(index & 15)] } else { 0 }
 }
 
-// Replaces each level with `curve[level]`.
-//
-// That takes a shuffle for each of the curve's 16 rows, and choosing among them would cost more
-// than the shuffles do. So each half of the curve is stored as its first row, and then each row's
-// XOR with the one before. The index drops by 16 for each row, so it wraps and gives zeros once
-// it's past the level's own row, and the XOR of all that it picked is that row's entry.
-simd fn look_up(curve: Curve, edit plane: Plane) {
+// Without AVX-512, it takes a shuffle for each of the curve's 16 rows, and choosing among them
+// would cost more than the shuffles do. So each half of the curve is stored as its first row, and
+// then each row's XOR with the one before. The index drops by 16 for each row, so it wraps and
+// gives zeros once it's past the level's own row, and the XOR of all that it picked is that row's
+// entry.
+inline fn look_up_narrow(curve: Curve, edit plane: Plane) {
   var rows = [[u8(0); 16]; 16]
   for row in 0..16 {
     for k in 0..16 { rows[row][k] = curve[16 * row + k] }
@@ -67,18 +154,18 @@ simd fn look_up(curve: Curve, edit plane: Plane) {
     }
   }
 
-  for at in 0..block_pixels by lanes {
-    var index = [u8(0); lanes], dark = [u8(0); lanes], light = [u8(0); lanes]
-    for k in 0..lanes { index[k] = plane[at + k] & 127 }
+  for at in 0..block_pixels by narrow_lanes {
+    var index = [u8(0); narrow_lanes], dark = [u8(0); narrow_lanes], light = [u8(0); narrow_lanes]
+    for k in 0..narrow_lanes { index[k] = plane[at + k] & 127 }
     for row in 0..8 {
-      for k in 0..lanes {
+      for k in 0..narrow_lanes {
         dark[k] ^= shuffle(rows[row], index[k])
         light[k] ^= shuffle(rows[row + 8], index[k])
         index[k] = index[k] -% 16
       }
     }
 
-    for k in 0..lanes {
+    for k in 0..narrow_lanes {
       plane[at + k] = if plane[at + k] < 128 { dark[k] } else { light[k] }
     }
   }
@@ -88,13 +175,20 @@ simd fn look_up(curve: Curve, edit plane: Plane) {
 simd fn Block.mute(edit self, amount: Percent) {
   gray_share = u16((amount * 256 + 50) / 100)
   own_share = 256 - gray_share
-  for i in 0..block_pixels {
-    (red, green, blue) = (u16(@red[i]), u16(@green[i]), u16(@blue[i]))
-    gray = (77 * red + 150 * green + 29 * blue + 128) >> 8
-    base = gray * gray_share + 128
-    @red[i] = u8((red * own_share + base) >> 8)
-    @green[i] = u8((green * own_share + base) >> 8)
-    @blue[i] = u8((blue * own_share + base) >> 8)
+  for at in 0..block_pixels by lanes {
+    var reds = row_at(@red, at), greens = row_at(@green, at), blues = row_at(@blue, at)
+    for k in 0..lanes {
+      (red, green, blue) = (u16(reds[k]), u16(greens[k]), u16(blues[k]))
+      gray = (77 * red + 150 * green + 29 * blue + 128) >> 8
+      base = gray * gray_share + 128
+      reds[k] = u8((red * own_share + base) >> 8)
+      greens[k] = u8((green * own_share + base) >> 8)
+      blues[k] = u8((blue * own_share + base) >> 8)
+    }
+
+    put_row(edit @red, at, reds)
+    put_row(edit @green, at, greens)
+    put_row(edit @blue, at, blues)
   }
 }
 
@@ -111,11 +205,9 @@ fn Block.run(edit self, passes: [Pass]) {
   }
 }
 
-simd fn Block.count_white(self, pixel_count: Size) -> Size {
-  require pixel_count <= block_pixels
-
+simd fn Block.count_white(self) -> Size {
   var count: u16 = 0
-  for i in 0..pixel_count {
+  for i in 0..block_pixels {
     count += if (@red[i] & @green[i] & @blue[i]) == 255 { 1 } else { 0 }
   }
 
@@ -129,7 +221,7 @@ pub fn count_white(passes: [Pass], pixels: [u8]) -> Size {
   var block = Block {}
   block.load(pixels)
   block.run(passes)
-  block.count_white(pixels.size / 3)
+  block.count_white() - (block_pixels - pixels.size / 3)
 }
 
 pub fn adjust_pixels(recipe: [Step], strength: Strength, edit pixels: [u8]) {

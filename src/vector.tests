@@ -24,6 +24,8 @@ test "sizes around the edge of a vector and of a block" {
   size = each(
     0,
     1,
+    narrow_lanes - 1,
+    narrow_lanes + 1,
     lanes - 1,
     lanes + 1,
     block_pixels - 1,
@@ -39,8 +41,12 @@ test "every entry of any curve is found" (seed: u64) {
   var curve = [u8(0); 256], plane = [u8(0); block_pixels]
   curve[..].copy_from(noise(256, seed)[..256])
   for i in 0..block_pixels { plane[i] = u8(i % 256) }
+  var wide = copy plane, narrow = copy plane
   look_up(curve, edit plane)
+  look_up_wide(curve, edit wide)
+  look_up_narrow(curve, edit narrow)
   for i in 0..block_pixels { expect plane[i] == curve[i % 256] }
+  expect wide == plane and narrow == plane
 }
 
 test "every amount of muting, on the colors that come nearest to overflowing a lane" {
