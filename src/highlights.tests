@@ -104,3 +104,46 @@ test "dark, white and burning blocks in one picture" {
     + bright_noise(200, 230, 2)
   expect_model_answer([:tone(:brighten, 30), :mute(20)], each(0, 5, 20), picture)
 }
+
+test "a look knows the darkest gray that it turns white" (recipe: FewSteps, strength: Strength) {
+  ramp = plain_picture(recipe, strength, grays(List.filled_by(256, level => u8(level))))
+  expect ramp.chunks(3).list().find_where(pixel => pixel == [255, 255, 255])
+    == Int(Look(recipe, strength).first_white)
+}
+
+// Grain on levels that go from `first` to `last`.
+fn grainy_ramp(pixel_count: Size, first: Int, last: Int) -> List<u8> {
+  var rng = random.new(1)
+  List.filled_by(3 * pixel_count, at => {
+    u8(min(first + (last - first) * at / (3 * pixel_count) + rng.below(5), 255))
+  })
+}
+
+const twice_brightened: List<Step> = [:tone(:brighten, 20), :mute(30), :tone(:brighten, 10)]
+
+test "the ceiling may fall early, late or again and again" {
+  set_time_limit(120s)
+  (first, last) = each((190, 255), (255, 190), (240, 240))
+  expect_model_answer(twice_brightened, each(0, 3, 30), grainy_ramp(5000, first, last))
+}
+
+test "the answer doesn't depend on where the pieces are cut" (
+  piece_pixels: u16,
+  percent: steps.Percent,
+) {
+  pixels = grainy_ramp(4000, 190, 255)
+  allowance = Allowance.units(percent * 10_000)
+  var survey = Survey(twice_brightened, allowance, 4000)
+  for piece in pixels.chunks(3 * (100 + piece_pixels % 4000)) { survey.add(piece) }
+  expect survey.easing() == easing_of(twice_brightened, allowance, pixels)
+}
+
+test "a survey keeps few of the pixels that full brightening burns" {
+  var survey = Survey(twice_brightened, 1, 30_000)
+  for block in grainy_ramp(30_000, 200, 250).chunks(block_bytes) {
+    survey.add(block)
+    expect survey.suspects.size / 3 <= 450 + 1024
+  }
+
+  expect survey.burned_in_full > 25_000
+}

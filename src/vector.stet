@@ -2,6 +2,7 @@
 //
 // Pixels are taken a block at a time and split into a plane for each channel, so that every lane of
 // a vector needs the same table. A block stays in the nearest cache for all of its passes.
+import masks
 import ./merge { Curve, Pass }
 import ./steps { Percent, Step, Strength }
 
@@ -10,8 +11,9 @@ pub const block_bytes = 3 * block_pixels
 
 // A row is one vector with AVX-512, and two with AVX2.
 const lanes = 64
-type Row = [u8; lanes]
+const block_rows = block_pixels / lanes
 
+type Row = [u8; lanes]
 type Plane = [u8; block_pixels]
 
 type Block {
@@ -83,12 +85,12 @@ simd fn Block.store_whole(self, edit pixels: [u8]) {
   }
 }
 
-// A picture's last block may be short. It's padded with white, which every step leaves white.
+// A picture's last block may be short. Its padding is worked on, but never stored or marked.
 fn Block.load(edit self, pixels: [u8]) {
   require pixels.size <= block_bytes
 
   if pixels.size == block_bytes { return @load_whole(pixels) }
-  var padded = [u8(255); block_bytes]
+  var padded = [u8(0); block_bytes]
   padded[..pixels.size].copy_from(pixels)
   @load_whole(padded)
 }
@@ -205,23 +207,97 @@ fn Block.run(edit self, passes: [Pass]) {
   }
 }
 
-simd fn Block.count_white(self) -> Size {
-  var count: u16 = 0
-  for i in 0..block_pixels {
-    count += if (@red[i] & @green[i] & @blue[i]) == 255 { 1 } else { 0 }
+// A set of a block's pixels, with a bit for each lane of its planes.
+pub type Marks { rows: [u64; block_rows] = [0; block_rows] }
+
+// Where the pixel in this lane starts, among the bytes of its three rows.
+fn lane_offset(lane: Int) -> Size {
+  require 0 <= lane < lanes
+
+  lane + lanes * (2 * lane % 3)
+}
+
+pub fn Marks.empty() -> Marks { Marks {} }
+
+pub fn Marks.all_of(pixels: [u8]) -> Marks {
+  require pixels.size <= block_bytes
+
+  var marks = Marks { rows: [u64.max_value(); block_rows] }
+  for row in pixels.size / (3 * lanes)..block_rows {
+    bytes_left = pixels.size - 3 * lanes * row
+    marks.rows[row] = masks.bitmask_x64(lane => lane_offset(lane) < bytes_left)
   }
 
+  marks
+}
+
+pub simd fn Marks.count(self) -> Size {
+  var count: Size = 0
+  for row in 0..block_rows { count += @rows[row].count_ones() }
   count
 }
 
-// Returns how many of these pixels, a block's worth at most, the passes would leave pure white.
-pub fn count_white(passes: [Pass], pixels: [u8]) -> Size {
+pub fn Marks.without(self, others: Marks) -> Marks {
+  var marks = Marks {}
+  for row in 0..block_rows { marks.rows[row] = @rows[row] & ~others.rows[row] }
+  marks
+}
+
+// Adds the marked pixels to `list`, in no particular order.
+pub simd fn Marks.collect(self, pixels: [u8], edit list: List<u8>) {
+  for row in 0..block_rows {
+    var bits = @rows[row]
+    while bits != 0 {
+      at = 3 * lanes * row + lane_offset(masks.first_set_bit(bits))
+      list.extend([pixels[at], pixels[at + 1], pixels[at + 2]])
+      bits = masks.clear_first_set_bit(bits)
+    }
+  }
+}
+
+simd fn Block.keep_white(self, edit marks: Marks) {
+  for row in 0..block_rows {
+    at = lanes * row
+    (red, green, blue) = (row_at(@red, at), row_at(@green, at), row_at(@blue, at))
+    marks.rows[row] &= masks.bitmask_x64(k => (red[k] & green[k] & blue[k]) == 255)
+  }
+}
+
+// Marks which of these pixels, a block's worth at most, the passes would leave pure white.
+pub fn find_white(passes: [Pass], pixels: [u8]) -> Marks {
   require pixels.size <= block_bytes
 
-  var block = Block {}
+  var block = Block {}, marks = Marks.all_of(pixels)
   block.load(pixels)
   block.run(passes)
-  block.count_white() - (block_pixels - pixels.size / 3)
+  block.keep_white(edit marks)
+  marks
+}
+
+// The lowest and highest levels in some pixels, of any channel.
+pub data Range { darkest: u8, lightest: u8 }
+
+pub simd fn range_of(pixels: [u8]) -> Range {
+  var lows = [u8(255); lanes], highs = [u8(0); lanes], at: Size = 0
+  while at + lanes <= pixels.size {
+    row = row_at(pixels, at)
+    for k in 0..lanes {
+      (lows[k], highs[k]) = (min(lows[k], row[k]), max(highs[k], row[k]))
+    }
+
+    at += lanes
+  }
+
+  var darkest: u8 = 255, lightest: u8 = 0
+  for k in 0..lanes {
+    (darkest, lightest) = (min(darkest, lows[k]), max(lightest, highs[k]))
+  }
+
+  for level in pixels[at..] {
+    (darkest, lightest) = (min(darkest, level), max(lightest, level))
+  }
+
+  Range { darkest, lightest }
 }
 
 pub fn adjust_pixels(recipe: [Step], strength: Strength, edit pixels: [u8]) {

@@ -60,10 +60,41 @@ test "every amount of muting, on the colors that come nearest to overflowing a l
   for amount in 0..=100 { expect_plain_answer([:mute(amount)], 100, corners) }
 }
 
+fn count_white(passes: [Pass], pixels: [u8]) -> Size { find_white(passes, pixels).count() }
+
 test "a pixel is counted as white only if all three channels end at 255" {
   pixels: List<u8> = [255, 255, 255, 254, 255, 255, 255, 254, 255, 255, 255, 254, 128, 128, 128]
   expect count_white([], pixels) == 1
   expect count_white(merge.merge([:tone(:brighten, 1)], 100), pixels) == 4
   expect count_white(merge.merge([:tone(:brighten, 100)], 100), pixels) == 5
   expect count_white([], List.filled(block_bytes, u8(255))) == block_pixels
+}
+
+fn sorted_pixels(pixels: [u8]) -> List<List<u8>> {
+  pixels.chunks(3).map(pixel => copy pixel).sorted()
+}
+
+test "the marks lead back to the pixels that end up white" (size: u16, seed: u64) {
+  recipe: List<Step> = [:tone(:brighten, 100), :mute(40), :tone(:brighten, 30)]
+  pixels = noise(size % (block_pixels + 1), seed)
+  var expected = List<u8>(), white = List<u8>(), all = List<u8>()
+  for index in 0..pixels.size / 3 {
+    if steps.adjust_pixel(recipe, 100, steps.pixel_at(pixels, index)) == steps.white {
+      expected.extend(pixels[3 * index..3 * index + 3])
+    }
+  }
+
+  find_white(merge.merge(recipe, 100), pixels).collect(pixels, edit white)
+  Marks.all_of(pixels).collect(pixels, edit all)
+  expect sorted_pixels(white) == sorted_pixels(expected)
+  expect sorted_pixels(all) == sorted_pixels(pixels)
+}
+
+test "a range takes in every level" {
+  for at in 0..3 * lanes + 6 {
+    var pixels = List.filled(3 * lanes + 6, u8(100))
+    pixels[at] = 7
+    pixels[(at + 70) % pixels.size] = 201
+    expect range_of(pixels) == Range { darkest: 7, lightest: 201 }
+  }
 }
