@@ -8,13 +8,21 @@ import io
 import printf
 import system
 import ./highlights { Allowance, Easing }
+import ./pieces { Original }
 import ./ppm
 import ./recipe
 import ./steps { Step }
 
 // Pictures are only ever saved whole, and only once the two folders are known to differ.
-claim never uses files except [files.read, io.Folder.open_or_create, io.Folder.save]
+claim never uses files except [
+  files.read,
+  io.Folder.open_or_create,
+  io.Folder.save,
+  io.Folder.save_with,
+]
+
 claim before io.Folder.save(_, _, _, _, _) { io.is_same_file returned false }
+claim before io.Folder.save_with(_) { io.is_same_file returned false }
 
 // Applies the recipe to each .ppm picture in the folder PHOTOS, and saves the results in OUT.
 data Options {
@@ -72,20 +80,39 @@ fn prepare(options: Options) -> Batch {
   Batch { recipe: recipe_steps, allowance: options.allowance, photos, out, names }
 }
 
-fn Batch.adjust(self, name: Str) -> Outcome {
-  var picture = ppm.decode(@photos.read(name))
-  easing = highlights.adjust(@recipe, @allowance, edit picture.pixels())
-  @out.save(name, picture.encode())
+fn outcome_of(easing: Easing?) -> Outcome {
   if easing is some(reduced) { :eased(reduced) } else { :adjusted }
 }
 
-fn Batch.adjust_all(self) -> List<Outcome> {
-  cores.map(@names, name => @adjust(name) catch e {
+// Returns none if the picture has to be read whole. That goes for one that changes meanwhile too,
+// since reading it whole tries again until it's steady.
+fn Batch.adjust_in_pieces(self, name: Str) -> Outcome? {
+  {
+    original = try Original.open(@photos, name)
+    some(outcome_of(original.adjust(@recipe, @allowance, @out, name)))
+  } catch error {
+    if error.reason is :changed { none } else { :failed(error.unquoted()) }
+  }
+}
+
+fn Batch.adjust_whole(self, name: Str) -> Outcome {
+  {
+    var picture = ppm.decode(@photos.read(name))
+    easing = highlights.adjust(@recipe, @allowance, edit picture.pixels())
+    @out.save(name, picture.encode())
+    outcome_of(easing)
+  } catch e {
     match e {
       io.Error(error) => :failed(error.unquoted())
       ppm.Problem(problem) => :failed("{@photos.name_of(name)}: {problem.message}")
     }
-  })
+  }
+}
+
+fn Batch.adjust_all(self) -> List<Outcome> {
+  outcomes = cores.map(@names, name => @adjust_in_pieces(name))
+  indexes = List.filled_by(@names.size, index => index)
+  cores.map(indexes, index => outcomes[index] else @adjust_whole(@names[index]))
 }
 
 fn print_message(message: Str) { Log.line("adjust: {system.unquoted_line(message)}") }

@@ -123,10 +123,21 @@ test "a run that can't start says why, and writes nothing" with scenarios {
   })
 }
 
-// One picture, since it's each picture that's saved whole, and not the batch.
-fn with_one_picture(scene: fn()) {
+test "a header may be of any length" with scenarios {
   with_shop(() => {
-    write_file("one/mug.ppm", mug)
+    header = "P6 #{"long ".repeat(1000)}\n2 1 255\n"
+    write_file("in/wordy.ppm", header + "((2<FP")
+    expect run_command("look in out") == CommandResult { stderr: "adjust: wrote 3 of 3 pictures\n" }
+    expect read_file("out/wordy.ppm") == header + "22?KXd"
+  })
+}
+
+// One picture, since it's each picture that's saved whole, and not the batch. A text one is read
+// whole, a binary one in pieces, and one that's eased is drafted twice.
+fn with_one_picture(scene: fn()) {
+  picture = each(copy mug.bytes, copy vase.bytes, concat(["P6 1 1 255 ", [240, 240, 240]]))
+  with_shop(() => {
+    write_file("one/mug.ppm", picture)
     write_file("out/mug.ppm", "from an earlier run")
     scene()
   })

@@ -75,7 +75,12 @@ fn read_text_levels(file: [u8], header_size: Size, count: Int) -> List<u8> {
   bytes
 }
 
-pub fn decode(take file: List<u8>) -> Picture {
+type Header { form: Form, size: Size, level_count: Int }
+
+// `file` may be just the file's start. If that holds the whole header, the answer is the same.
+fn read_header(file: [u8]) -> Header {
+  claim if succeeds { 1 <= result.size <= file.size }
+
   form: Form = if file.starts_with("P6") {
     :binary
   } else if file.starts_with("P3") {
@@ -91,11 +96,24 @@ pub fn decode(take file: List<u8>) -> Picture {
 
   // Exactly one space ends the header, since the first pixel may look like another.
   if not spaces.has(file.get(at) else fail Problem.cut_short) { fail Problem.bad_header }
-  header_size = at + 1
 
   // No file is long enough for a count that overflows.
   pixel_count = width.checked_mul(height) else fail Problem.cut_short
   level_count = pixel_count.checked_mul(3) else fail Problem.cut_short
+  Header { form, size: at + 1, level_count }
+}
+
+// Returns none unless a file of this size, which begins with `start`, is a sound binary picture.
+pub fn binary_header_size(start: [u8], file_size: Size) -> Size? {
+  claim if result is some(size) { size <= start.size }
+
+  header = read_header(start) catch _ { return none }
+  if header.form is not :binary or file_size - header.size != header.level_count { return none }
+  header.size
+}
+
+pub fn decode(take file: List<u8>) -> Picture {
+  Header { form, size: header_size, level_count } = read_header(file)
   match form {
     :binary => {
       if file.size - header_size < level_count { fail Problem.cut_short }

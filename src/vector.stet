@@ -300,12 +300,10 @@ pub simd fn range_of(pixels: [u8]) -> Range {
   Range { darkest, lightest }
 }
 
-pub fn adjust_pixels(recipe: [Step], strength: Strength, edit pixels: [u8]) {
+pub fn run(passes: [Pass], edit pixels: [u8]) {
   require pixels.size % 3 == 0
-  claim if recipe.is_empty() { pixels == old pixels }
-  tested claim same as steps.adjust_pixels
+  claim if passes.is_empty() { pixels == old pixels }
 
-  passes = merge.merge(recipe, strength)
   if passes.is_empty() { return }
 
   var block = Block {}
@@ -315,4 +313,12 @@ pub fn adjust_pixels(recipe: [Step], strength: Strength, edit pixels: [u8]) {
     block.run(passes)
     block.store(edit part)
   }
+}
+
+pub fn adjust_pixels(recipe: [Step], strength: Strength, edit pixels: [u8]) {
+  require pixels.size % 3 == 0
+  claim if recipe.is_empty() { pixels == old pixels }
+  tested claim same as steps.adjust_pixels
+
+  run(merge.merge(recipe, strength), edit pixels)
 }

@@ -4,7 +4,9 @@
 The expected pictures come from a model that's written from README.md's formulas.
 """
 import os
+import random
 import subprocess
+from collections import Counter
 from fractions import Fraction
 from functools import lru_cache
 from math import floor
@@ -33,9 +35,14 @@ def tone_table(name, amount, strength, channel):
     return bytes(nearest(255 * formula(Fraction(level, 255))) for level in LEVELS)
 
 
-def mute(planes, amount):
+@lru_cache(maxsize=None)
+def blend_table(amount):
     share = Fraction(nearest(Fraction(amount * 256, 100)), 256)
-    blends = [bytes(nearest(level + (gray - level) * share) for gray in LEVELS) for level in LEVELS]
+    return [bytes(nearest(level + (gray - level) * share) for gray in LEVELS) for level in LEVELS]
+
+
+def mute(planes, amount):
+    blends = blend_table(amount)
     grays = bytes((77 * r + 150 * g + 29 * b + 128) // 256 for r, g, b in zip(*planes))
     return [bytes(map(getitem, map(blends.__getitem__, plane), grays)) for plane in planes]
 
@@ -110,5 +117,51 @@ def hundreds_of_pictures_are_each_eased_by_their_own_need():
         assert Path("out", name).read_bytes() == picture, name
 
 
+def the_largest_photos_are_eased_as_the_model_says():
+    recipe = [("brighten", 15), ("warm", 20), ("mute", 25), ("brighten", 10), ("contrast", 20)]
+    width, height, allowed = 6000, 4000, 120_000
+    header = b"P6\n6000 4000\n255\n"
+    rng = random.Random(1)
+
+    # Each row is a white margin and then a grainy gray. There are few enough colors to model.
+    def row_of(level):
+        return b"\xff" * 3000 + bytes(level + rng.randrange(4) for _ in range(3 * (width - 1000)))
+
+    def colors_in(pixels):
+        return list(zip(pixels[0::3], pixels[1::3], pixels[2::3]))
+
+    rows = [row_of(level) for level in range(130, 230, 2)]
+    counts = Counter(color for row in rows for color in colors_in(row))
+    repeats = height // len(rows)
+    palette = bytes(level for color in counts for level in color)
+
+    def white_count(strength):
+        colors = colors_in(model(recipe, strength, palette))
+        return repeats * sum(n for color, n in zip(colors, counts.values()) if min(color) == 255)
+
+    burned = [white_count(strength) - white_count(0) for strength in range(101)]
+    strength = max(s for s in range(101) if burned[s] <= allowed)
+    assert 0 < strength < 100
+    adjusted = [model(recipe, strength, row) for row in rows]
+
+    def picture(rows):
+        return header + b"".join(row * repeats for row in rows)
+
+    # The highlights come first in one picture, and last in the other.
+    os.mkdir("large")
+    directions = {"first.ppm": -1, "last.ppm": 1}
+    for name, direction in directions.items():
+        Path("large", name).write_bytes(picture(rows[::direction]))
+
+    assert run(recipe, "large") == "".join(
+        f"{name}: brightening reduced to {strength}% "
+        f"(burned pixels: {burned[100]:,} at 100%, {allowed:,} allowed)\n"
+        for name in directions
+    )
+    for name, direction in directions.items():
+        assert Path("out", name).read_bytes() == picture(adjusted[::direction]), name
+
+
 every_color_matches_the_model()
 hundreds_of_pictures_are_each_eased_by_their_own_need()
+the_largest_photos_are_eased_as_the_model_says()

@@ -1,0 +1,59 @@
+import random
+import system { FakeDisk }
+
+with Fs, Disk, FileInfo, FileControl = FakeDisk.new()
+
+const look: List<Step> = [:tone(:brighten, 30), :tone(:warm, 20), :mute(25), :tone(:contrast, 10)]
+
+// The pixels get lighter toward the end, so that a draft is well under way before any burns.
+fn picture(comment: Str, pixel_count: Size, lightest: Int) -> List<u8> {
+  var rng = random.new(1)
+  levels = List.filled_by(3 * pixel_count, at => {
+    u8(min(lightest * at / (3 * pixel_count) + rng.below(20), 255))
+  })
+
+  concat(["P6 #{comment}\n{pixel_count} 1 255\n", levels])
+}
+
+fn open_as_original(file: [u8], piece_bytes: Size) -> Original? {
+  Fs.files["in/a.ppm"] = file
+  Original.open(io.Folder.open_to_read("in"), "a.ppm", piece_bytes)
+}
+
+fn save_adjusted(original: Original, recipe: [Step]) -> Easing? {
+  original.adjust(recipe, 2, io.Folder.open_or_create("out"), "a.ppm")
+}
+
+fn expect_whole_answer(recipe: [Step], file: [u8], piece_bytes: Size) {
+  var whole = ppm.decode(file)
+  easing = highlights.adjust(recipe, 2, edit whole.pixels())
+
+  original = open_as_original(file, piece_bytes) else panic("it wasn't read in pieces")
+  expect save_adjusted(original, recipe) == easing
+  expect io.read("out/a.ppm") == whole.encode()
+  expect io.list_names("out") == ["a.ppm"]
+}
+
+test "wherever a piece ends in a pixel, the picture is the one that reading it whole gives" {
+  file = picture(each("", "x", "xx"), 40, each(100, 255))
+  expect_whole_answer(each(look, []), file, each(16, 17, 18, 133, 134, 135, 136, 4096))
+}
+
+type FewSteps = List<Step> where it.size <= 4
+
+test "so it is for any recipe and size" (recipe: FewSteps, size: u8, lightest: u8, piece: u8) {
+  expect_whole_answer(recipe, picture("", 1 + Int(size), lightest), 100 + Int(piece))
+}
+
+test "text, damage and a header that's longer than a piece are left to be read whole" {
+  file = each("", "P3 1 1 255 1 2", "P6 1 1 255 ab", "P6 1 1 255 abcd", "P6 #comment\n1 1 255 abc")
+  expect open_as_original(file, 16) is none
+}
+
+test "a picture that changes after it's opened isn't saved" {
+  file = picture("", 40, each(100, 255))
+  original = open_as_original(file, 32) else panic("it wasn't read in pieces")
+  io.open_to_write("in/a.ppm").resize(file.size + each(-50, -1, 3))
+  expect save_adjusted(original, look) fails io.Error { reason: :changed, .. }
+  expect io.list_names("out").is_empty()
+}
