@@ -109,8 +109,40 @@ fn Batch.adjust_whole(self, name: Str) -> Outcome {
   }
 }
 
+// Hands each picture to one worker, and keeps what became of it.
+type Worklist { outcomes: List<Outcome?>, taken: Size = 0 }
+
+fn Worklist.next(edit self) -> Size? {
+  if @taken == @outcomes.size { return none }
+  @taken += 1
+  @taken - 1
+}
+
+fn Worklist.record(edit self, index: Size, take outcome: Outcome?) { @outcomes[index] = outcome }
+
+fn Worklist.results(self) -> List<Outcome?> { @outcomes }
+
+locked port Work = Worklist { next, record, results }
+
+// A worker spends much of its time waiting for a sync. With only one for each core, the cores and
+// the disk would take turns at standing idle.
+const spare_workers = 4
+const most_workers = 256  // This limit comes from `cores.each`.
+
+fn Batch.adjust_all_in_pieces(self) -> List<Outcome?> {
+  worker_count = min(cores.count() + spare_workers, min(@names.size, most_workers))
+  with Work = Worklist { outcomes: List.filled(@names.size, none) } {
+    cores.each(worker_count, _ => {
+      while Work.next() is some(index) { Work.record(index, @adjust_in_pieces(@names[index])) }
+    })
+
+    Work.results()
+  }
+}
+
+// Whole pictures take a lot of memory, so they come afterward, and only one to a core.
 fn Batch.adjust_all(self) -> List<Outcome> {
-  outcomes = cores.map(@names, name => @adjust_in_pieces(name))
+  outcomes = @adjust_all_in_pieces()
   indexes = List.filled_by(@names.size, index => index)
   cores.map(indexes, index => outcomes[index] else @adjust_whole(@names[index]))
 }

@@ -1,6 +1,7 @@
 // These tests run the real main on a simulated machine.
 import server/scenarios {
-  CommandResult, check_all_or_nothing, check_concurrent, read_file, run_command, write_file,
+  CommandResult, check_all_or_nothing, check_concurrent, read_file, read_file_bytes, run_command,
+  write_file,
 }
 
 const mug = "P3\n2 1\n255\n100 100 100\n200 100 0\n"
@@ -120,6 +121,26 @@ test "a run that can't start says why, and writes nothing" with scenarios {
     expect run_command("look jpegs out") == refused("jpegs has no .ppm pictures")
     expect run_command("look in").exit_code == 2
     expect read_file("out/mug.ppm") is none
+  })
+}
+
+test "with more pictures than workers, each is adjusted and listed once" with scenarios {
+  with_shop(() => {
+    var list = ""
+    for number in 10..40 {
+      level: u8 = if number % 3 == 0 { 240 } else { u8(4 * number) }
+      write_file("many/{number}.ppm", concat(["P6 1 1 255 ", [level; 3]]))
+      if level == 240 {
+        list.add("{number}.ppm: brightening reduced to 24% (burned pixels: 1 at 100%, 0 allowed)\n")
+      }
+    }
+
+    expect run_command("look many out")
+      == CommandResult { stdout: list, stderr: "adjust: wrote 30 of 30 pictures\n" }
+    for number in 10..40 {
+      level: u8 = if number % 3 == 0 { 254 } else { u8(5 * number) }
+      expect read_file_bytes("out/{number}.ppm") == concat(["P6 1 1 255 ", [level; 3]])
+    }
   })
 }
 
