@@ -114,11 +114,12 @@ fn Survey.add_block(edit self, block: [u8]) {
   require block.size <= block_bytes
 
   range = vector.range_of(block)
+  if range.lightest < @full.first_white or range.darkest >= @unbrightened.first_white { return }
   white_in_full = @full.find_white(block, range)
-  if white_in_full == Marks.empty() { return }
   white_anyway = @unbrightened.find_white(block, range)
-  if white_in_full == white_anyway { return }
-  @burned_in_full += white_in_full.without(white_anyway).count()
+  burned = white_in_full.without(white_anyway).count()
+  if burned == 0 { return }
+  @burned_in_full += burned
 
   white = if @ceiling == full_strength {
     white_in_full

@@ -6,7 +6,7 @@ import masks
 import ./merge { Curve, Pass }
 import ./steps { Percent, Step, Strength }
 
-const block_pixels = 1024
+const block_pixels = 512
 pub const block_bytes = 3 * block_pixels
 
 // A row is one vector with AVX-512, and two with AVX2.
@@ -300,6 +300,7 @@ pub simd fn range_of(pixels: [u8]) -> Range {
   Range { darkest, lightest }
 }
 
+// Runs the passes that `merge` made of a recipe.
 pub fn run(passes: [Pass], edit pixels: [u8]) {
   require pixels.size % 3 == 0
   claim if passes.is_empty() { pixels == old pixels }
@@ -309,6 +310,9 @@ pub fn run(passes: [Pass], edit pixels: [u8]) {
   var block = Block {}
   for start in 0..pixels.size by block_bytes {
     edit part = pixels[start..min(start + block_bytes, pixels.size)]
+
+    // Every step leaves pure white as it is, and a backdrop is often that.
+    if part[0] == 255 and range_of(part).darkest == 255 { continue }
     block.load(part)
     block.run(passes)
     block.store(edit part)

@@ -37,6 +37,12 @@ test "sizes around the edge of a vector and of a block" {
   expect_plain_answer(recipe, 80, noise(size, 1))
 }
 
+test "a block of pure white is passed over, but not one that's nearly so" {
+  var pixels = List.filled(2 * block_bytes + 30, u8(255))
+  pixels[each(1, block_bytes - 1, block_bytes, 2 * block_bytes + 29)] = 254
+  expect_plain_answer([:tone(:darken, 100)], 100, pixels)
+}
+
 test "every entry of any curve is found" (seed: u64) {
   var curve = [u8(0); 256], plane = [u8(0); block_pixels]
   curve[..].copy_from(noise(256, seed)[..256])
