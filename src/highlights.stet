@@ -96,6 +96,9 @@ pub type Survey {
   suspects: List<u8> = [],  // All the pixels so far that burn at the ceiling.
 }
 
+// A search goes over the suspects several times, so it waits until there are plenty to drop.
+fn most_suspects(allowed: Size) -> Int { allowed + allowed / 4 + block_bytes / 3 }
+
 pub fn Survey.new(recipe: [Step], allowance: Allowance, pixel_count: Size) -> Survey {
   allowed = allowed_pixels(allowance, pixel_count)
   (unbrightened, full) = (Look(recipe, 0), Look(recipe, full_strength))
@@ -127,10 +130,10 @@ fn Survey.add_block(edit self, block: [u8]) {
     @at_ceiling.find_white(block, range)
   }
 
+  // A list that grew by doubling would leave its earlier copies with the allocator.
+  if @suspects.is_empty() { @suspects.reserve(3 * most_suspects(@allowed) + block_bytes) }
   white.without(white_anyway).collect(block, edit @suspects)
-
-  // A search goes over the suspects several times, so it waits until there are plenty to drop.
-  if @suspects.size / 3 - @allowed > @allowed / 2 + block_bytes / 3 { @lower_ceiling() }
+  if @suspects.size / 3 > most_suspects(@allowed) { @lower_ceiling() }
 }
 
 fn Survey.lower_ceiling(edit self) {

@@ -142,7 +142,7 @@ test "a survey keeps few of the pixels that full brightening burns" {
   var survey = Survey(twice_brightened, 1, 30_000)
   for block in grainy_ramp(30_000, 200, 250).chunks(block_bytes) {
     survey.add(block)
-    expect survey.suspects.size / 3 <= 450 + 1024
+    expect survey.suspects.size / 3 <= 375 + 512
   }
 
   expect survey.burned_in_full > 25_000
