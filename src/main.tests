@@ -154,7 +154,7 @@ test "a header may be of any length" with scenarios {
 }
 
 // One picture, since it's each picture that's saved whole, and not the batch. A text one is read
-// whole, a binary one in pieces, and one that's eased is drafted twice.
+// whole, and a binary one in pieces, whether or not it's eased.
 fn with_one_picture(scene: fn()) {
   picture = each(copy mug.bytes, copy vase.bytes, concat(["P6 1 1 255 ", [240, 240, 240]]))
   with_shop(() => {
@@ -170,4 +170,15 @@ test "whatever fails, a picture is the old one or the new one" with scenarios {
 
 test "two runs at once leave one run's picture" with scenarios {
   with_one_picture(() => check_concurrent("look one out", "empty one out"))
+}
+
+// A picture of several pieces is drafted at full strength, and its last pixels turn that down.
+test "whatever fails, a draft that burns too much is never seen" with scenarios {
+  set_time_limit(120s)
+  with_shop(() => {
+    (backdrop, glare) = (List.filled(3 * 88_000, u8(255)), List.filled(3 * 1000, u8(240)))
+    write_file("one/mug.ppm", concat(["P6 1000 89 255 ", backdrop, glare]))
+    write_file("out/mug.ppm", "from an earlier run")
+    check_all_or_nothing("look one out")
+  })
 }

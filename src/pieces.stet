@@ -62,6 +62,26 @@ fn Original.each_piece(self, f: fn(edit Piece) fails io.Error) {
 
 type NeedsEasing {}
 
+// Most pictures need no easing, so this writes one at full strength while it's being surveyed. If
+// that burns too many pixels, only the survey goes on, and nothing is saved.
+fn Original.try_full_strength(
+  self,
+  recipe: [Step],
+  edit survey: Survey,
+  out: io.Folder,
+  name: Str,
+) {
+  passes = merge.merge(recipe, full_strength)
+  out.save_with(name, add => {
+    @each_piece((edit piece) => {
+      survey.add(piece.pixels())
+      if not survey.needs_easing() { piece.write(passes, add) }
+    })
+
+    if survey.needs_easing() { fail NeedsEasing {} }
+  }) catch NeedsEasing(_) {}
+}
+
 // Saves the picture with as much of the recipe's brightening as the allowance permits. Returns none
 // if that was all of it.
 pub fn Original.adjust(
@@ -73,20 +93,16 @@ pub fn Original.adjust(
 ) -> Easing? {
   var survey = Survey(recipe, allowance, (@when_opened.size - @header_size) / 3)
 
-  // Most pictures need no easing, so each is written at full strength while it's being surveyed.
-  // Once that burns too many pixels, only the survey goes on, and the draft is dropped.
-  full_passes = merge.merge(recipe, full_strength)
-  out.save_with(name, add => {
-    @each_piece((edit piece) => {
-      survey.add(piece.pixels())
-      if not survey.needs_easing() { piece.write(full_passes, add) }
-    })
+  // To read a small picture twice costs less than to make a file that may be dropped.
+  if @when_opened.size <= @piece_bytes {
+    @each_piece((edit piece) => survey.add(piece.pixels()))
+  } else {
+    @try_full_strength(recipe, edit survey, out, name)
+    if not survey.needs_easing() { return none }
+  }
 
-    if survey.needs_easing() { fail NeedsEasing {} }
-  }) catch NeedsEasing(_) {}
-
-  easing = try survey.easing()
-  eased_passes = merge.merge(recipe, easing.strength)
-  out.save_with(name, add => @each_piece((edit piece) => piece.write(eased_passes, add)))
+  easing = survey.easing()
+  passes = merge.merge(recipe, easing?.strength else full_strength)
+  out.save_with(name, add => @each_piece((edit piece) => piece.write(passes, add)))
   easing
 }
