@@ -54,9 +54,9 @@ fn burns_too_many(recipe: [Step], strength: Strength, suspects: [u8], allowed: S
 }
 
 fn safe_strength(recipe: [Step], at_most: Strength, suspects: [u8], allowed: Size) -> Strength {
-  tested claim result <= at_most
-  tested claim not burns_too_many(recipe, result, suspects, allowed)
-  tested claim if result < at_most { burns_too_many(recipe, result + 1, suspects, allowed) }
+  claim result <= at_most
+  claim not burns_too_many(recipe, result, suspects, allowed)
+  claim if result < at_most { burns_too_many(recipe, result + 1, suspects, allowed) }
 
   if not burns_too_many(recipe, at_most, suspects, allowed) { return at_most }
 
@@ -157,8 +157,8 @@ pub fn Survey.needs_easing(self) -> Bool { @burned_in_full > @allowed }
 
 // The answer for the pixels that have been added. It's none if they can take all the brightening.
 pub fn Survey.easing(self) -> Easing? {
-  tested claim (result is not none) == @needs_easing()
-  tested claim if result is some(easing) {
+  claim (result is not none) == @needs_easing()
+  claim if result is some(easing) {
     easing.strength < full_strength and easing.burned_in_full > easing.allowed
   }
 
@@ -171,8 +171,8 @@ pub fn Survey.easing(self) -> Easing? {
 // that was all of it.
 pub fn adjust(recipe: [Step], allowance: Allowance, edit pixels: [u8]) -> Easing? {
   require pixels.size % 3 == 0
-  tested claim if recipe.is_empty() { pixels == old pixels and result is none }
-  tested claim if result is some(easing) {
+  claim if recipe.is_empty() { pixels == old pixels and result is none }
+  claim if result is some(easing) {
     easing.strength < full_strength and easing.burned_in_full > easing.allowed
   }
 

@@ -105,18 +105,22 @@ fn Block.store(self, edit pixels: [u8]) {
 }
 
 fn plain_look_up(curve: Curve, edit plane: Plane) {
+  claim every i in 0..block_pixels { plane[i] == curve[(old plane)[i]] }
+
   for i in 0..block_pixels { plane[i] = curve[plane[i]] }
 }
 
 // Replaces each level with `curve[level]`.
 simd fn look_up(curve: Curve, edit plane: Plane) {
-  tested claim same as plain_look_up
+  claim same as plain_look_up
 
   if has_avx512() { look_up_wide(curve, edit plane) } else { look_up_narrow(curve, edit plane) }
 }
 
 // With AVX-512, one shuffle picks from half of the curve.
 inline fn look_up_wide(curve: Curve, edit plane: Plane) {
+  claim every i in 0..block_pixels { plane[i] == curve[(old plane)[i]] }
+
   var dark_half = [u8(0); 128], light_half = [u8(0); 128]
   for k in 0..128 { dark_half[k] = curve[k] }
   for k in 0..128 { light_half[k] = curve[128 + k] }
@@ -148,6 +152,64 @@ inline fn shuffle(row: [u8; 16], index: u8) -> u8 {
 // gives zeros once it's past the level's own row, and the XOR of all that it picked is that row's
 // entry.
 inline fn look_up_narrow(curve: Curve, edit plane: Plane) {
+  claim every i in 0..block_pixels { plane[i] == curve[(old plane)[i]] }
+
+  rows = xor_rows(curve)
+  for at in 0..block_pixels by narrow_lanes {
+    invariant every i in 0..block_pixels {
+      plane[i] == if i < at { curve[(old plane)[i]] } else { (old plane)[i] }
+    }
+
+    var levels = [u8(0); narrow_lanes]
+    for k in 0..narrow_lanes { levels[k] = plane[at + k] }
+    var index = [u8(0); narrow_lanes], dark = [u8(0); narrow_lanes], light = [u8(0); narrow_lanes]
+    for k in 0..narrow_lanes { index[k] = levels[k] & 127 }
+    for row in 0..8 {
+      invariant every k in 0..narrow_lanes {
+        is_picked(curve, levels[k], row, index[k], dark[k], light[k])
+      }
+
+      for k in 0..narrow_lanes {
+        invariant every j in 0..narrow_lanes {
+          is_picked(
+            curve,
+            levels[j],
+            if j < k { row + 1 } else { row },
+            index[j],
+            dark[j],
+            light[j],
+          )
+        }
+
+        proof {
+          pick_next(curve, levels[k], row, index[k], dark[k], light[k], rows)
+        }
+
+        dark[k] ^= shuffle(rows[row], index[k])
+        light[k] ^= shuffle(rows[row + 8], index[k])
+        index[k] = index[k] -% 16
+      }
+    }
+
+    for k in 0..narrow_lanes {
+      plane[at + k] = if levels[k] < 128 { dark[k] } else { light[k] }
+    }
+  }
+}
+
+type XorRows = [[u8; 16]; 16]
+
+spec fn xor_entry(curve: Curve, row: Int, k: Int) -> u8 {
+  require 0 <= row < 16, 0 <= k < 16
+
+  if row % 8 == 0 { curve[16 * row + k] } else { curve[16 * row + k] ^ curve[16 * (row - 1) + k] }
+}
+
+inline fn xor_rows(curve: Curve) -> XorRows {
+  claim every row in 0..16 {
+    every k in 0..16 { result[row][k] == xor_entry(curve, row, k) }
+  }
+
   var rows = [[u8(0); 16]; 16]
   for row in 0..16 {
     for k in 0..16 { rows[row][k] = curve[16 * row + k] }
@@ -156,21 +218,49 @@ inline fn look_up_narrow(curve: Curve, edit plane: Plane) {
     }
   }
 
-  for at in 0..block_pixels by narrow_lanes {
-    var index = [u8(0); narrow_lanes], dark = [u8(0); narrow_lanes], light = [u8(0); narrow_lanes]
-    for k in 0..narrow_lanes { index[k] = plane[at + k] & 127 }
-    for row in 0..8 {
-      for k in 0..narrow_lanes {
-        dark[k] ^= shuffle(rows[row], index[k])
-        light[k] ^= shuffle(rows[row + 8], index[k])
-        index[k] = index[k] -% 16
-      }
-    }
+  rows
+}
 
-    for k in 0..narrow_lanes {
-      plane[at + k] = if plane[at + k] < 128 { dark[k] } else { light[k] }
-    }
+// What a lane holds after `done` rows: each half's entry in the last row that its index picked
+// from.
+spec fn is_picked(curve: Curve, level: u8, done: Int, index: u8, dark: u8, light: u8) -> Bool {
+  require 0 <= done <= 8
+
+  low = Int(level) % 128
+  if index != u8.wrap(low - 16 * done) { return false }
+  if done == 0 { return dark == 0 and light == 0 }
+  at = 16 * min(done - 1, low / 16) + low % 16
+  dark == curve[at] and light == curve[128 + at]
+}
+
+proof fn xor_cancels(a: u8, b: u8) { claim a ^ (b ^ a) == b and a ^ 0 == a and 0 ^ a == a by bits }
+
+proof fn pick_next(
+  curve: Curve,
+  level: u8,
+  row: Int,
+  index: u8,
+  dark: u8,
+  light: u8,
+  rows: XorRows,
+) {
+  require 0 <= row < 8, is_picked(curve, level, row, index, dark, light)
+  require every r in 0..16 {
+    every k in 0..16 { rows[r][k] == xor_entry(curve, r, k) }
   }
+
+  claim is_picked(
+    curve,
+    level,
+    row + 1,
+    index -% 16,
+    dark ^ shuffle(rows[row], index),
+    light ^ shuffle(rows[row + 8], index),
+  )
+
+  at = 16 * row + Int(level) % 16
+  xor_cancels(dark, curve[at])
+  xor_cancels(light, curve[128 + at])
 }
 
 // The weights of each sum add up to 256, so it fits in a 16-bit lane.
