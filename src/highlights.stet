@@ -87,7 +87,7 @@ pub data Easing { strength: Strength, burned_in_full: Size, allowed: Size }
 pub type Survey {
   recipe: [Step],
   allowed: Size,
-  may_need_easing: Bool,
+  pub readonly may_need_easing: Bool,
   unbrightened: Look,
   full: Look,
   burned_in_full: Size = 0,
@@ -100,6 +100,9 @@ pub type Survey {
 fn most_suspects(allowed: Size) -> Int { allowed + allowed / 4 + block_bytes / 3 }
 
 pub fn Survey.new(recipe: [Step], allowance: Allowance, pixel_count: Size) -> Survey {
+  claim not result.needs_easing()
+  claim if recipe.is_empty() { not result.may_need_easing }
+
   allowed = allowed_pixels(allowance, pixel_count)
   (unbrightened, full) = (Look(recipe, 0), Look(recipe, full_strength))
   may_need_easing = allowed < pixel_count and full != unbrightened
@@ -108,6 +111,7 @@ pub fn Survey.new(recipe: [Step], allowance: Allowance, pixel_count: Size) -> Su
 
 pub fn Survey.add(edit self, pixels: [u8]) {
   require pixels.size % 3 == 0
+  claim if not old @may_need_easing { self == old self }
 
   if not @may_need_easing { return }
   for block in pixels.chunks(block_bytes) { @add_block(block) }

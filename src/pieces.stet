@@ -37,6 +37,8 @@ type Piece { buffer: List<u8>, size: Size = 0, pixels_start: Size = 0, pixels_en
 fn Piece.pixels(self) -> edit [u8] { @buffer[@pixels_start..@pixels_end] }
 
 fn Piece.write(edit self, passes: [Pass], add: fn([u8]) fails io.Error) {
+  claim if passes.is_empty() { @buffer == old @buffer }
+
   vector.run(passes, edit @pixels())
   add(@buffer[..@size])
 }
@@ -71,6 +73,8 @@ fn Original.try_full_strength(
   out: io.Folder,
   name: Str,
 ) {
+  claim if not old survey.may_need_easing { survey == old survey }
+
   passes = merge.merge(recipe, full_strength)
   out.save_with(name, add => {
     @each_piece((edit piece) => {
@@ -91,6 +95,9 @@ pub fn Original.adjust(
   out: io.Folder,
   name: Str,
 ) -> Easing? {
+  claim if succeeds and recipe.is_empty() { result is none }
+  claim before Piece.write(_, passes, _) { not recipe.is_empty() or passes.is_empty() }
+
   var survey = Survey(recipe, allowance, (@when_opened.size - @header_size) / 3)
 
   // To read a small picture twice costs less than to make a file that may be dropped.
