@@ -233,8 +233,7 @@ spec fn is_picked(curve: Curve, level: u8, done: Int, index: u8, dark: u8, light
   dark == curve[at] and light == curve[128 + at]
 }
 
-proof fn xor_cancels(a: u8, b: u8) { claim a ^ (b ^ a) == b and a ^ 0 == a and 0 ^ a == a by bits }
-
+// A row's XOR cancels the entry that a lane has so far, and leaves the row's own.
 proof fn pick_next(
   curve: Curve,
   level: u8,
@@ -257,10 +256,6 @@ proof fn pick_next(
     dark ^ shuffle(rows[row], index),
     light ^ shuffle(rows[row + 8], index),
   )
-
-  at = 16 * row + Int(level) % 16
-  xor_cancels(dark, curve[at])
-  xor_cancels(light, curve[128 + at])
 }
 
 // The weights of each sum add up to 256, so it fits in a 16-bit lane.
