@@ -27,6 +27,7 @@
 - A picture that's a symbolic link, in PHOTOS or in OUT, is reported and not followed.
 - OUT is made if it's missing. It can't be the same folder as PHOTOS.
 - A picture that fails leaves any earlier version of it in OUT.
+- A picture whose size or modification time changes while it's being read is read again.
 - A new picture keeps the original's form and header, comments included. The text form is written
   one pixel to a line, without any comments that were among its pixels.
 - A file with anything after its last pixel, such as a second picture, is refused. The text form may
