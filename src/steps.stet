@@ -101,6 +101,8 @@ pub spec fn is_no_darker(pixel: Pixel, other: Pixel) -> Bool {
 }
 
 pub spec fn after_steps(recipe: [Step], strength: Strength, pixel: Pixel) -> Pixel {
+  claim if pixel == white { result == white }
+
   last = recipe.last() else return pixel
   last.apply(strength, after_steps(recipe[..recipe.size - 1], strength, pixel))
 }
@@ -127,11 +129,31 @@ pub fn pixel_at(pixels: [u8], index: Size) -> Pixel {
   Pixel { red: pixels[3 * index], green: pixels[3 * index + 1], blue: pixels[3 * index + 2] }
 }
 
+pub spec fn nth_pixel(pixels: [u8], index: Int) -> Pixel {
+  require 0 <= index < pixels.size / 3
+
+  Pixel { red: pixels[3 * index], green: pixels[3 * index + 1], blue: pixels[3 * index + 2] }
+}
+
+// Whether `after` is what the recipe makes of `before`, a step and a pixel at a time.
+pub spec fn is_adjusted(recipe: [Step], strength: Strength, before: [u8], after: [u8]) -> Bool {
+  after.size == before.size and every index in 0..before.size / 3 {
+    nth_pixel(after, index) == after_steps(recipe, strength, nth_pixel(before, index))
+  }
+}
+
 pub fn adjust_pixels(recipe: [Step], strength: Strength, edit pixels: [u8]) {
   require pixels.size % 3 == 0
+  claim is_adjusted(recipe, strength, old pixels, pixels)
   claim if recipe.is_empty() { pixels == old pixels }
 
   for index in 0..pixels.size / 3 {
+    invariant every done in 0..index {
+      nth_pixel(pixels, done) == after_steps(recipe, strength, nth_pixel(old pixels, done))
+    }
+
+    invariant every at in 3 * index..pixels.size { pixels[at] == (old pixels)[at] }
+
     pixel = adjust_pixel(recipe, strength, pixel_at(pixels, index))
     pixels[3 * index] = pixel.red
     pixels[3 * index + 1] = pixel.green

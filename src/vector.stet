@@ -3,8 +3,8 @@
 // Pixels are taken a block at a time and split into a plane for each channel, so that every lane of
 // a vector needs the same table. A block stays in the nearest cache for all of its passes.
 import masks
-import ./merge { Curve, Pass }
-import ./steps { Percent, Step, Strength }
+import ./merge { Curve, Pass, after_passes }
+import ./steps { Percent, Pixel, Step, Strength, is_adjusted, nth_pixel }
 
 const block_pixels = 512
 pub const block_bytes = 3 * block_pixels
@@ -22,8 +22,24 @@ type Block {
   blue: Plane = [0; block_pixels],
 }
 
+// A slot is a position in a block's planes.
+spec fn Block.pixel(self, slot: Int) -> Pixel {
+  require 0 <= slot < block_pixels
+
+  Pixel { red: @red[slot], green: @green[slot], blue: @blue[slot] }
+}
+
+// A pixel stays in its row, and in the lane where its red was read.
+spec fn slot_of(index: Int) -> Int { index / lanes * lanes + 3 * index % lanes }
+
+spec fn Block.holds(self, pixels: [u8]) -> Bool {
+  pixels.size <= block_bytes
+    and every index in 0..pixels.size / 3 { @pixel(slot_of(index)) == nth_pixel(pixels, index) }
+}
+
 inline fn row_at(bytes: [u8], at: Size) -> Row {
   require at + lanes <= bytes.size
+  claim every k in 0..lanes { result[k] == bytes[at + k] }
 
   var row = [u8(0); lanes]
   for k in 0..lanes { row[k] = bytes[at + k] }
@@ -32,12 +48,19 @@ inline fn row_at(bytes: [u8], at: Size) -> Row {
 
 inline fn put_row(edit bytes: [u8], at: Size, row: Row) {
   require at + lanes <= bytes.size
+  claim every i in 0..bytes.size {
+    bytes[i] == if at <= i < at + lanes { row[i - at] } else { (old bytes)[i] }
+  }
 
   for k in 0..lanes { bytes[at + k] = row[k] }
 }
 
 // Takes a lane from each of the rows in turn.
 inline fn weave(first: Row, second: Row, third: Row) -> Row {
+  claim every k in 0..lanes {
+    result[k] == if k % 3 == 0 { first[k] } else if k % 3 == 1 { second[k] } else { third[k] }
+  }
+
   var row = [u8(0); lanes]
   for k in 0..lanes {
     row[k] = if k % 3 == 0 { first[k] } else if k % 3 == 1 { second[k] } else { third[k] }
@@ -48,6 +71,7 @@ inline fn weave(first: Row, second: Row, third: Row) -> Row {
 
 inline fn rotate(row: Row, first_lane: Int) -> Row {
   require 0 <= first_lane < lanes
+  claim every k in 0..lanes { result[k] == row[(k + first_lane) % lanes] }
 
   var rotated = [u8(0); lanes]
   for k in 0..lanes { rotated[k] = row[(k + first_lane) % lanes] }
@@ -61,8 +85,11 @@ inline fn rotate(row: Row, first_lane: Int) -> Row {
 // That leaves the 64 pixels out of order, which no pass minds.
 simd fn Block.load_whole(edit self, pixels: [u8]) {
   require pixels.size == block_bytes
+  claim @holds(pixels)
 
   for at in 0..block_pixels by lanes {
+    invariant every index in 0..at { @pixel(slot_of(index)) == nth_pixel(pixels, index) }
+
     first = row_at(pixels, 3 * at)
     second = row_at(pixels, 3 * at + lanes)
     third = row_at(pixels, 3 * at + 2 * lanes)
@@ -74,8 +101,11 @@ simd fn Block.load_whole(edit self, pixels: [u8]) {
 
 simd fn Block.store_whole(self, edit pixels: [u8]) {
   require pixels.size == block_bytes
+  claim @holds(pixels)
 
   for at in 0..block_pixels by lanes {
+    invariant every index in 0..at { @pixel(slot_of(index)) == nth_pixel(pixels, index) }
+
     red = row_at(@red, at)
     green = rotate(row_at(@green, at), lanes - 1)
     blue = rotate(row_at(@blue, at), lanes - 2)
@@ -88,6 +118,7 @@ simd fn Block.store_whole(self, edit pixels: [u8]) {
 // A picture's last block may be short. Its padding is worked on, but never stored or marked.
 fn Block.load(edit self, pixels: [u8]) {
   require pixels.size <= block_bytes
+  claim @holds(pixels)
 
   if pixels.size == block_bytes { return @load_whole(pixels) }
   var padded = [u8(0); block_bytes]
@@ -97,6 +128,7 @@ fn Block.load(edit self, pixels: [u8]) {
 
 fn Block.store(self, edit pixels: [u8]) {
   require pixels.size <= block_bytes
+  claim @holds(pixels)
 
   if pixels.size == block_bytes { return @store_whole(edit pixels) }
   var padded = [u8(0); block_bytes]
@@ -260,11 +292,21 @@ proof fn pick_next(
 
 // The weights of each sum add up to 256, so it fits in a 16-bit lane.
 simd fn Block.mute(edit self, amount: Percent) {
+  claim every slot in 0..block_pixels { @pixel(slot) == steps.mute((old self).pixel(slot), amount) }
+
   gray_share = u16((amount * 256 + 50) / 100)
   own_share = 256 - gray_share
   for at in 0..block_pixels by lanes {
+    invariant every slot in 0..at { @pixel(slot) == steps.mute((old self).pixel(slot), amount) }
+    invariant every slot in at..block_pixels { @pixel(slot) == (old self).pixel(slot) }
+
     var reds = row_at(@red, at), greens = row_at(@green, at), blues = row_at(@blue, at)
     for k in 0..lanes {
+      invariant every j in 0..lanes {
+        Pixel { red: reds[j], green: greens[j], blue: blues[j] }
+          == if j < k { steps.mute(@pixel(at + j), amount) } else { @pixel(at + j) }
+      }
+
       (red, green, blue) = (u16(reds[k]), u16(greens[k]), u16(blues[k]))
       gray = (77 * red + 150 * green + 29 * blue + 128) >> 8
       base = gray * gray_share + 128
@@ -280,7 +322,15 @@ simd fn Block.mute(edit self, amount: Percent) {
 }
 
 fn Block.run(edit self, passes: [Pass]) {
-  for pass in passes {
+  claim every slot in 0..block_pixels {
+    @pixel(slot) == after_passes(passes, (old self).pixel(slot))
+  }
+
+  for at, pass in passes {
+    invariant every slot in 0..block_pixels {
+      @pixel(slot) == after_passes(passes[..at], (old self).pixel(slot))
+    }
+
     match pass {
       :curves(curves) => {
         look_up(curves.red, edit @red)
@@ -363,10 +413,17 @@ pub fn find_white(passes: [Pass], pixels: [u8]) -> Marks {
 pub data Range { darkest: u8, lightest: u8 }
 
 pub simd fn range_of(pixels: [u8]) -> Range {
+  claim every level in pixels { result.darkest <= level <= result.lightest }
+
   var lows = [u8(255); lanes], highs = [u8(0); lanes], at: Size = 0
   while at + lanes <= pixels.size {
+    invariant at % lanes == 0 and at <= pixels.size
+    invariant every i in 0..at { lows[i % lanes] <= pixels[i] <= highs[i % lanes] }
+
     row = row_at(pixels, at)
     for k in 0..lanes {
+      invariant every i in 0..at + k { lows[i % lanes] <= pixels[i] <= highs[i % lanes] }
+
       (lows[k], highs[k]) = (min(lows[k], row[k]), max(highs[k], row[k]))
     }
 
@@ -375,10 +432,14 @@ pub simd fn range_of(pixels: [u8]) -> Range {
 
   var darkest: u8 = 255, lightest: u8 = 0
   for k in 0..lanes {
+    invariant every j in 0..k { darkest <= lows[j] and highs[j] <= lightest }
+
     (darkest, lightest) = (min(darkest, lows[k]), max(lightest, highs[k]))
   }
 
-  for level in pixels[at..] {
+  for done, level in pixels[at..] {
+    invariant every i in 0..at + done { darkest <= pixels[i] <= lightest }
+
     (darkest, lightest) = (min(darkest, level), max(lightest, level))
   }
 
@@ -388,12 +449,27 @@ pub simd fn range_of(pixels: [u8]) -> Range {
 // Runs the passes that `merge` made of a recipe.
 pub fn run(passes: [Pass], edit pixels: [u8]) {
   require pixels.size % 3 == 0
+  spec keeps_white = after_passes(passes, steps.white) == steps.white
+  claim if keeps_white {
+    every index in 0..pixels.size / 3 {
+      nth_pixel(pixels, index) == after_passes(passes, nth_pixel(old pixels, index))
+    }
+  }
+
   claim if passes.is_empty() { pixels == old pixels }
 
   if passes.is_empty() { return }
 
   var block = Block {}
   for start in 0..pixels.size by block_bytes {
+    invariant if keeps_white {
+      every index in 0..start / 3 {
+        nth_pixel(pixels, index) == after_passes(passes, nth_pixel(old pixels, index))
+      }
+    }
+
+    invariant every at in start..pixels.size { pixels[at] == (old pixels)[at] }
+
     edit part = pixels[start..min(start + block_bytes, pixels.size)]
 
     // Every step leaves pure white as it is, and a backdrop is often that.
@@ -407,7 +483,8 @@ pub fn run(passes: [Pass], edit pixels: [u8]) {
 pub fn adjust_pixels(recipe: [Step], strength: Strength, edit pixels: [u8]) {
   require pixels.size % 3 == 0
   claim if recipe.is_empty() { pixels == old pixels }
-  tested claim same as steps.adjust_pixels
+  claim is_adjusted(recipe, strength, old pixels, pixels)
+  claim same as steps.adjust_pixels
 
   run(merge.merge(recipe, strength), edit pixels)
 }
