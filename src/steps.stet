@@ -135,6 +135,15 @@ pub spec fn nth_pixel(pixels: [u8], index: Int) -> Pixel {
   Pixel { red: pixels[3 * index], green: pixels[3 * index + 1], blue: pixels[3 * index + 2] }
 }
 
+pub spec fn pixels_of(bytes: [u8]) -> [Pixel] {
+  opaque
+
+  claim result.size == bytes.size / 3
+  claim every index in 0..result.size { result[index] == nth_pixel(bytes, index) }
+
+  range_list(0, bytes.size / 3).map(index => nth_pixel(bytes, index))
+}
+
 // Whether `after` is what the recipe makes of `before`, a step and a pixel at a time.
 pub spec fn is_adjusted(recipe: [Step], strength: Strength, before: [u8], after: [u8]) -> Bool {
   after.size == before.size and every index in 0..before.size / 3 {

@@ -2,9 +2,11 @@
 //
 // Pixels are taken a block at a time and split into a plane for each channel, so that every lane of
 // a vector needs the same table. A block stays in the nearest cache for all of its passes.
+part proofs/marks
+
 import masks
 import ./merge { Curve, Pass, after_passes }
-import ./steps { Percent, Pixel, Step, Strength, is_adjusted, nth_pixel }
+import ./steps { Percent, Pixel, Step, Strength, is_adjusted, nth_pixel, pixels_of }
 
 const block_pixels = 512
 pub const block_bytes = 3 * block_pixels
@@ -345,6 +347,21 @@ fn Block.run(edit self, passes: [Pass]) {
 // A set of a block's pixels, with a bit for each lane of its planes.
 pub type Marks { rows: [u64; block_rows] = [0; block_rows] }
 
+pub spec fn Marks.has(self, index: Int) -> Bool {
+  0 <= index < block_pixels and has_bit(@rows[index / lanes], 3 * index % lanes)
+}
+
+// Whether the pixels that pass the test are marked, and nothing else is.
+pub spec fn Marks.are_where(self, pixels: [u8], passes_test: fn(Pixel) -> Bool) -> Bool {
+  pixels.size <= block_bytes and every index in 0..block_pixels {
+    @has(index) == (index < pixels.size / 3 and passes_test(nth_pixel(pixels, index)))
+  }
+}
+
+pub spec fn Marks.count_below(self, end: Int) -> Int {
+  range_list(0, end).count(index => @has(index))
+}
+
 // Where the pixel in this lane starts, among the bytes of its three rows.
 fn lane_offset(lane: Int) -> Size {
   require 0 <= lane < lanes
@@ -352,13 +369,20 @@ fn lane_offset(lane: Int) -> Size {
   lane + lanes * (2 * lane % 3)
 }
 
-pub fn Marks.empty() -> Marks { Marks {} }
+pub fn Marks.empty() -> Marks {
+  claim every index in 0..block_pixels { not result.has(index) }
+
+  Marks {}
+}
 
 pub fn Marks.all_of(pixels: [u8]) -> Marks {
   require pixels.size <= block_bytes
+  claim every index in 0..block_pixels { result.has(index) == (3 * index < pixels.size) }
 
   var marks = Marks { rows: [u64.max_value(); block_rows] }
   for row in pixels.size / (3 * lanes)..block_rows {
+    invariant every index in 0..lanes * row { marks.has(index) == (3 * index < pixels.size) }
+
     bytes_left = pixels.size - 3 * lanes * row
     marks.rows[row] = masks.bitmask_x64(lane => lane_offset(lane) < bytes_left)
   }
@@ -367,12 +391,24 @@ pub fn Marks.all_of(pixels: [u8]) -> Marks {
 }
 
 pub simd fn Marks.count(self) -> Size {
+  claim result == @count_below(block_pixels)
+
   var count: Size = 0
-  for row in 0..block_rows { count += @rows[row].count_ones() }
+  for row in 0..block_rows {
+    invariant count == @count_below(lanes * row)
+
+    proof row_adds_its_ones(self, row)
+    count += @rows[row].count_ones()
+  }
+
   count
 }
 
 pub fn Marks.without(self, others: Marks) -> Marks {
+  claim every index in 0..block_pixels {
+    result.has(index) == (@has(index) and not others.has(index))
+  }
+
   var marks = Marks {}
   for row in 0..block_rows { marks.rows[row] = @rows[row] & ~others.rows[row] }
   marks
@@ -391,7 +427,17 @@ pub simd fn Marks.collect(self, pixels: [u8], edit list: List<u8>) {
 }
 
 simd fn Block.keep_white(self, edit marks: Marks) {
+  claim every index in 0..block_pixels {
+    marks.has(index) == ((old marks).has(index) and @pixel(slot_of(index)) == steps.white)
+  }
+
   for row in 0..block_rows {
+    invariant every index in 0..lanes * row {
+      marks.has(index) == ((old marks).has(index) and @pixel(slot_of(index)) == steps.white)
+    }
+
+    invariant every later in row..block_rows { marks.rows[later] == (old marks).rows[later] }
+
     at = lanes * row
     (red, green, blue) = (row_at(@red, at), row_at(@green, at), row_at(@blue, at))
     marks.rows[row] &= masks.bitmask_x64(k => (red[k] & green[k] & blue[k]) == 255)
@@ -401,6 +447,9 @@ simd fn Block.keep_white(self, edit marks: Marks) {
 // Marks which of these pixels, a block's worth at most, the passes would leave pure white.
 pub fn find_white(passes: [Pass], pixels: [u8]) -> Marks {
   require pixels.size <= block_bytes
+  claim if pixels.size % 3 == 0 {
+    result.are_where(pixels, pixel => after_passes(passes, pixel) == steps.white)
+  }
 
   var block = Block {}, marks = Marks.all_of(pixels)
   block.load(pixels)

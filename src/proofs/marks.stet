@@ -1,0 +1,69 @@
+// Lemmas about marks, whose bits are in another order than the pixels that they stand for.
+part of vector
+
+// Which of a row's pixels is in this lane. 43 undoes the 3 in `slot_of`, as 3 * 43 leaves 1.
+spec fn index_in_row(lane: Int) -> Int { 43 * lane % lanes }
+
+proof fn lanes_pair_with_pixels(lane: Int) {
+  require 0 <= lane < lanes
+  claim 3 * index_in_row(lane) % lanes == lane by { cases lane }
+  claim lane_offset(lane) == 3 * index_in_row(lane) by { cases lane }
+  claim every index in 0..lanes {
+    if 3 * index % lanes == lane { index == index_in_row(lane) }
+  }
+}
+
+proof fn clearing_a_bit_takes_one(bits: u64) {
+  require bits != 0
+  claim masks.clear_first_set_bit(bits).count_ones() == bits.count_ones() - 1 by bits
+}
+
+proof fn ones_are_marked_pixels(bits: u64) {
+  decreases bits
+  claim bits.count_ones() == range_list(0, lanes).count(index => has_bit(bits, 3 * index % lanes))
+
+  if bits != 0 {
+    (lane, rest) = (masks.first_set_bit(bits), masks.clear_first_set_bit(bits))
+    ones_are_marked_pixels(rest)
+    clearing_a_bit_takes_one(bits)
+    lanes_pair_with_pixels(lane)
+    count_differs_at(
+      range_list(0, lanes),
+      index_in_row(lane),
+      index => has_bit(bits, 3 * index % lanes),
+      index => has_bit(rest, 3 * index % lanes),
+    )
+  }
+}
+
+proof fn row_counts_on(marks: Marks, row: Int, done: Int) {
+  require 0 <= row < block_rows, 0 <= done <= lanes
+  decreases done
+  claim marks.count_below(lanes * row + done)
+    == marks.count_below(lanes * row)
+      + range_list(0, done).count(index => has_bit(marks.rows[row], 3 * index % lanes))
+
+  if done > 0 {
+    row_counts_on(marks, row, done - 1)
+    prove marks.has(lanes * row + done - 1) == has_bit(marks.rows[row], 3 * (done - 1) % lanes)
+  }
+}
+
+proof fn row_adds_its_ones(marks: Marks, row: Int) {
+  require 0 <= row < block_rows
+  claim marks.count_below(lanes * (row + 1))
+    == marks.count_below(lanes * row) + marks.rows[row].count_ones()
+
+  ones_are_marked_pixels(marks.rows[row])
+  row_counts_on(marks, row, lanes)
+}
+
+// If just the pixels that pass a test are marked, counting the marks counts those pixels.
+pub proof fn marks_count(marks: Marks, pixels: [u8], passes_test: fn(Pixel) -> Bool) {
+  require marks.are_where(pixels, passes_test)
+  claim marks.count_below(block_pixels) == pixels_of(pixels).count(passes_test)
+
+  prove every end in 0..=block_pixels {
+    marks.count_below(end) == pixels_of(pixels)[..min(end, pixels.size / 3)].count(passes_test)
+  }
+}
