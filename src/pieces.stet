@@ -73,7 +73,7 @@ fn Original.try_full_strength(
   out: io.Folder,
   name: Str,
 ) {
-  claim if not old survey.may_need_easing { survey == old survey }
+  claim if not old survey.may_need_easing { not survey.needs_easing() }
 
   passes = merge.merge(recipe, full_strength)
   out.save_with(name, add => {

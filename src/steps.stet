@@ -144,6 +144,24 @@ pub spec fn pixels_of(bytes: [u8]) -> [Pixel] {
   range_list(0, bytes.size / 3).map(index => nth_pixel(bytes, index))
 }
 
+pub proof fn pixels_join(first: [u8], second: [u8]) {
+  require first.size % 3 == 0
+  claim pixels_of(first + second) == pixels_of(first) + pixels_of(second)
+}
+
+pub proof fn pixels_of_part(bytes: [u8], start: Int, end: Int) {
+  require 0 <= start <= end <= bytes.size, start % 3 == 0
+  claim pixels_of(bytes[start..end]) == pixels_of(bytes)[start / 3..end / 3]
+}
+
+pub proof fn pixels_go_on(bytes: [u8], start: Int, end: Int) {
+  require 0 <= start <= end <= bytes.size, start % 3 == 0
+  claim pixels_of(bytes[..end]) == pixels_of(bytes[..start]) + pixels_of(bytes[start..end])
+
+  pixels_join(bytes[..start], bytes[start..end])
+  prove bytes[..end] == bytes[..start] + bytes[start..end]
+}
+
 // Whether `after` is what the recipe makes of `before`, a step and a pixel at a time.
 pub spec fn is_adjusted(recipe: [Step], strength: Strength, before: [u8], after: [u8]) -> Bool {
   after.size == before.size and every index in 0..before.size / 3 {
@@ -249,6 +267,25 @@ pub proof fn less_is_never_lighter(
       stronger,
       after_steps(earlier, weaker, pixel),
       after_steps(earlier, stronger, pixel),
+    )
+  }
+}
+
+// A lighter pixel never ends up darker. Settling a block by its range relies on this.
+pub proof fn keeps_order(recipe: [Step], strength: Strength, darker: Pixel, lighter: Pixel) {
+  claim if is_no_darker(lighter, darker) {
+    is_no_darker(after_steps(recipe, strength, lighter), after_steps(recipe, strength, darker))
+  }
+
+  if is_no_darker(lighter, darker) and recipe.last() is some(last) {
+    earlier = recipe[..recipe.size - 1]
+    keeps_order(earlier, strength, darker, lighter)
+    step_keeps_order(
+      last,
+      strength,
+      strength,
+      after_steps(earlier, strength, darker),
+      after_steps(earlier, strength, lighter),
     )
   }
 }

@@ -362,6 +362,15 @@ pub spec fn Marks.count_below(self, end: Int) -> Int {
   range_list(0, end).count(index => @has(index))
 }
 
+// The marked pixels, in order. A mark that's past their end stands for white, and is never made.
+pub spec fn Marks.picked(self, pixels: [u8]) -> [Pixel] {
+  pixels_at(pixels, range_list(0, block_pixels).filter(index => @has(index)))
+}
+
+spec fn pixels_at(pixels: [u8], indexes: [Int]) -> [Pixel] {
+  indexes.map(index => pixels_of(pixels).get(index) else steps.white)
+}
+
 // Where the pixel in this lane starts, among the bytes of its three rows.
 fn lane_offset(lane: Int) -> Size {
   require 0 <= lane < lanes
@@ -416,14 +425,38 @@ pub fn Marks.without(self, others: Marks) -> Marks {
 
 // Adds the marked pixels to `list`, in no particular order.
 pub simd fn Marks.collect(self, pixels: [u8], edit list: List<u8>) {
+  proved require list.size % 3 == 0
+  proved require every index in 0..block_pixels { not @has(index) or index < pixels.size / 3 }
+  claim list.size % 3 == 0
+  claim is_permutation(pixels_of(list), pixels_of(old list) + @picked(pixels))
+
+  spec var taken = List<Int>()
   for row in 0..block_rows {
+    invariant list.size % 3 == 0
+    invariant pixels_of(list) == pixels_of(old list) + pixels_at(pixels, taken)
+    invariant has_taken(self, taken, row, 0)
+
     var bits = @rows[row]
     while bits != 0 {
+      invariant list.size % 3 == 0
+      invariant pixels_of(list) == pixels_of(old list) + pixels_at(pixels, taken)
+      invariant every lane in 0..lanes { not has_bit(bits, lane) or has_bit(@rows[row], lane) }
+      invariant has_taken(self, taken, row + 1, bits)
+
       at = 3 * lanes * row + lane_offset(masks.first_set_bit(bits))
+      spec index = lanes * row + index_in_row(masks.first_set_bit(bits))
+      proof {
+        takes_next(self, taken, row, bits)
+        adds_pixel(list, pixels, index)
+      }
+
       list.extend([pixels[at], pixels[at + 1], pixels[at + 2]])
+      spec taken = taken + [index]
       bits = masks.clear_first_set_bit(bits)
     }
   }
+
+  proof took_all(self, taken, pixels, pixels_of(old list))
 }
 
 simd fn Block.keep_white(self, edit marks: Marks) {
@@ -461,8 +494,12 @@ pub fn find_white(passes: [Pass], pixels: [u8]) -> Marks {
 // The lowest and highest levels in some pixels, of any channel.
 pub data Range { darkest: u8, lightest: u8 }
 
+pub spec fn Range.covers(self, pixels: [u8]) -> Bool {
+  every level in pixels { @darkest <= level <= @lightest }
+}
+
 pub simd fn range_of(pixels: [u8]) -> Range {
-  claim every level in pixels { result.darkest <= level <= result.lightest }
+  claim result.covers(pixels)
 
   var lows = [u8(255); lanes], highs = [u8(0); lanes], at: Size = 0
   while at + lanes <= pixels.size {

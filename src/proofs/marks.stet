@@ -67,3 +67,56 @@ pub proof fn marks_count(marks: Marks, pixels: [u8], passes_test: fn(Pixel) -> B
     marks.count_below(end) == pixels_of(pixels)[..min(end, pixels.size / 3)].count(passes_test)
   }
 }
+
+pub proof fn marks_pick(marks: Marks, pixels: [u8], passes_test: fn(Pixel) -> Bool) {
+  require marks.are_where(pixels, passes_test)
+  claim marks.picked(pixels) == pixels_of(pixels).filter(passes_test)
+
+  prove every end in 0..=block_pixels {
+    pixels_at(pixels, range_list(0, end).filter(index => marks.has(index)))
+      == pixels_of(pixels)[..min(end, pixels.size / 3)].filter(passes_test)
+  }
+}
+
+// `taken` has each marked pixel of the first rows once, but for those of the last that are `left`.
+spec fn has_taken(marks: Marks, taken: [Int], rows: Int, left: u64) -> Bool {
+  (every index in taken { 0 <= index < block_pixels }) and every index in 0..block_pixels {
+    is_left = index / lanes == rows - 1 and has_bit(left, 3 * index % lanes)
+    taken.count_of(index) == Int(marks.has(index) and index / lanes < rows and not is_left)
+  }
+}
+
+proof fn takes_next(marks: Marks, taken: [Int], row: Int, bits: u64) {
+  require 0 <= row < block_rows, bits != 0, has_taken(marks, taken, row + 1, bits)
+  require every lane in 0..lanes { not has_bit(bits, lane) or has_bit(marks.rows[row], lane) }
+
+  spec first = masks.first_set_bit(bits)
+  spec index = lanes * row + index_in_row(first)
+  claim marks.has(index) and 3 * lanes * row + lane_offset(first) == 3 * index
+  claim has_taken(marks, taken + [index], row + 1, masks.clear_first_set_bit(bits))
+
+  lanes_pair_with_pixels(first)
+}
+
+proof fn adds_pixel(list: [u8], pixels: [u8], index: Int) {
+  require list.size % 3 == 0, 0 <= index < pixels.size / 3
+
+  spec levels = [pixels[3 * index], pixels[3 * index + 1], pixels[3 * index + 2]]
+  claim pixels_of(list + levels) == pixels_of(list) + [pixels_of(pixels)[index]]
+}
+
+proof fn took_all(marks: Marks, taken: [Int], pixels: [u8], earlier: [Pixel]) {
+  require has_taken(marks, taken, block_rows, 0)
+  claim is_permutation(earlier + pixels_at(pixels, taken), earlier + marks.picked(pixels))
+
+  marked = range_list(0, block_pixels).filter(index => marks.has(index))
+  prove every end in 0..=block_pixels {
+    every index in 0..block_pixels {
+      range_list(0, end).filter(each => marks.has(each)).count_of(index)
+        == Int(index < end and marks.has(index))
+    }
+  }
+
+  prove is_permutation(taken, marked)
+  permutation_map(taken, marked, index => pixels_of(pixels).get(index) else steps.white)
+}
