@@ -89,7 +89,7 @@ fn outcome_of(easing: Easing?) -> Outcome {
 fn Batch.adjust_in_pieces(self, name: Str) -> Outcome? {
   {
     original = try Original.open(@photos, name)
-    some(outcome_of(original.adjust(@recipe, @allowance, @out, name)))
+    some(outcome_of(original.adjust(@recipe, @allowance, @out, name).easing))
   } catch error {
     if error.reason is :changed { none } else { :failed(error.unquoted()) }
   }

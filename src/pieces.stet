@@ -1,10 +1,12 @@
 // Adjusts a binary picture a piece at a time, so that it's never held whole, and each piece is
 // still in the processor's cache when it's adjusted and written.
+part proofs/drafts
+
 import io
 import ./highlights { Allowance, Easing, Survey }
-import ./merge { Pass }
+import ./merge { Pass, after_passes }
 import ./ppm
-import ./steps { Step, full_strength }
+import ./steps { Pixel, Step, Strength, after_steps, full_strength, is_adjusted, pixels_of }
 import ./vector
 
 // Pieces start at multiples of this in the file, since the system takes aligned writes faster.
@@ -14,8 +16,13 @@ const default_piece_bytes = 256 * 1024
 const longest_header = 4096
 
 // An open binary picture, whose size matches its header.
-pub type Original { file: io.File, when_opened: io.Stat, header_size: Size, piece_bytes: Size }
-  where header_size <= piece_bytes and header_size <= when_opened.size
+pub type Original {
+  file: io.File,
+  when_opened: io.Stat,
+  size: Size,
+  header_size: Size,
+  piece_bytes: Size,
+} where 0 < header_size <= piece_bytes and header_size <= size and (size - header_size) % 3 == 0
 
 // Returns none for a picture that has to be read whole, as a text or a damaged one does.
 pub fn Original.open(
@@ -25,91 +32,271 @@ pub fn Original.open(
 ) -> Original? {
   file = folder.open(name)
   when_opened = file.stat()
-  start = try file.read_exact(0, min(when_opened.size, min(longest_header, piece_bytes)))
-  header_size = try ppm.binary_header_size(start, when_opened.size)
-  Original { file, when_opened, header_size, piece_bytes }
+  size = Size(when_opened.size)
+  start = try file.read_exact(0, min(size, min(longest_header, piece_bytes)))
+  header_size = try ppm.binary_header_size(start, size)
+  Original { file, when_opened, size, header_size, piece_bytes }
 }
 
 // A part of the file, and the pixels that start in it. The last of those may run a byte or two past
 // its end. These bytes are carried to the next piece, with any changes that were made to them.
-type Piece { buffer: List<u8>, size: Size = 0, pixels_start: Size = 0, pixels_end: Size = 0 }
+type Piece {
+  buffer: List<u8>,
+  start: Size = 0,
+  size: Size = 0,
+  pixels_start: Size = 0,
+  pixels_end: Size = 0,
+  read: ProofOnly<List<u8>> = proof_only([]),  // The file so far, as it was read.
+}
 
 fn Piece.pixels(self) -> edit [u8] { @buffer[@pixels_start..@pixels_end] }
 
-fn Piece.write(edit self, passes: [Pass], add: fn([u8]) fails io.Error) {
-  claim if passes.is_empty() { @buffer == old @buffer }
+// An empty piece, at the start of the file.
+fn Original.no_piece(self) -> Piece {
+  claim @has_piece(result) and result.read.is_empty()
 
-  vector.run(passes, edit @pixels())
-  add(@buffer[..@size])
+  Piece { buffer: List.filled(min(@piece_bytes + 2, @size), u8(0)) }
 }
 
-// Fails with :changed unless the file is still as it was when it was opened.
-fn Original.each_piece(self, f: fn(edit Piece) fails io.Error) {
-  size = @when_opened.size
-  var piece = Piece { buffer: List.filled(min(@piece_bytes + 2, size), u8(0)) }
-  for start in 0..size by @piece_bytes {
-    carried = piece.pixels_end - piece.size
-    piece.buffer.copy_items(piece.size, 0, carried)
-    piece.size = min(@piece_bytes, size - start)
-    piece.pixels_start = if start == 0 { @header_size } else { carried }
-    piece.pixels_end = @header_size + (start + piece.size - @header_size).round_up(3) - start
+// Whether the file is this, and every read of it so far has agreed. A proof can't know that nobody
+// changes a file, so this is the condition of each claim about its contents.
+pub spec fn Original.holds(self, contents: [u8]) -> Bool {
+  contents.size == @size and io.holds(@file.name, contents)
+}
 
-    edit unread = piece.buffer[carried..piece.pixels_end]
-    if @file.read_at(start + carried, edit unread) < unread.size { fail @file.error(:changed) }
-    f(edit piece)
+// Moves on to the next piece, or returns false if there's none. Fails with :changed unless the file
+// is still as it was when it was opened.
+fn Original.next_piece(self, edit piece: Piece) -> Bool {
+  proved require @has_piece(piece)
+  claim never uses files except [files.read]
+  claim if succeeds and result { @is_next(old piece, piece) }
+  claim if succeeds and not result {
+    identical(piece, old piece) and piece.start + piece.size == @size
   }
 
-  if @file.stat() != @when_opened { fail @file.error(:changed) }
+  claim every contents: List<u8> {
+    if succeeds and @holds(contents) and (old piece.read).is_prefix_of(contents) {
+      piece.read.is_prefix_of(contents)
+    }
+  }
+
+  start = piece.start + piece.size
+  if start == @size {
+    if @file.stat() != @when_opened { fail @file.error(:changed) }
+    return false
+  }
+
+  carried = piece.pixels_end - piece.size
+  piece.buffer.copy_items(piece.size, 0, carried)
+  piece.start = start
+  piece.size = min(@piece_bytes, @size - start)
+  piece.pixels_start = if start == 0 { @header_size } else { carried }
+  piece.pixels_end = @header_size + (start + piece.size - @header_size).round_up(3) - start
+
+  edit unread = piece.buffer[carried..piece.pixels_end]
+  if @file.read_at(start + carried, edit unread) < unread.size { fail @file.error(:changed) }
+  piece.read = proof_only(piece.read + piece.buffer[carried..piece.pixels_end])
+  true
 }
+
+// A new picture at one strength. For proofs, it remembers the bytes that were handed over to save.
+type Draft {
+  passes: List<Pass>,
+  recipe: ProofOnly<List<Step>>,
+  strength: ProofOnly<Strength>,
+  bytes: ProofOnly<List<u8>> = proof_only([]),
+}
+  claim every pixel: Pixel {
+    after_passes(@passes, pixel) == after_steps(@recipe, @strength, pixel)
+  }
+
+fn Draft.new(recipe: [Step], strength: Strength) -> Draft {
+  claim result.recipe == recipe and result.strength == strength and result.bytes.is_empty()
+
+  Draft {
+    passes: merge.merge(recipe, strength),
+    recipe: proof_only(recipe),
+    strength: proof_only(strength),
+  }
+}
+
+// The proofs take `bytes` for the new file, so nothing else may call `add`.
+fn Draft.add(edit self, bytes: [u8], add: fn([u8]) fails io.Error) {
+  claim if succeeds { @bytes == old @bytes + bytes }
+
+  add(bytes)
+  @bytes = proof_only(@bytes + bytes)
+}
+
+// Whether `after` has the header of `before`, and then its pixels as the recipe leaves them.
+spec fn Original.is_adjusted_file(
+  self,
+  recipe: [Step],
+  strength: Strength,
+  before: [u8],
+  after: [u8],
+) -> Bool {
+  end = min(@header_size, before.size)
+  after.size == before.size
+    and after[..end] == before[..end]
+    and is_adjusted(recipe, strength, before[end..], after[end..])
+}
+
+fn Original.write_piece(self, edit piece: Piece, edit draft: Draft, add: fn([u8]) fails io.Error) {
+  proved require @is_pending(piece, draft)
+  claim if succeeds { @is_drafted(piece, draft) }
+
+  spec earlier = draft.bytes + piece.buffer[..piece.pixels_start]
+  spec at = piece.start + piece.pixels_start
+  vector.run(draft.passes, edit piece.pixels())
+  draft.add(piece.buffer[..piece.size], add)
+  proof {
+    pixels_extend_file(
+      self,
+      draft.recipe,
+      draft.strength,
+      piece.read[..at],
+      earlier,
+      piece.read[at..],
+      piece.pixels(),
+    )
+    prove draft.bytes + piece.carried() == earlier + piece.pixels()
+    prove piece.read == piece.read[..at] + piece.read[at..]
+  }
+}
+
+spec fn Original.pixels_in(self, contents: [u8]) -> [Pixel] {
+  pixels_of(contents[min(@header_size, contents.size)..])
+}
+
+fn Original.survey_all(self, edit survey: Survey) {
+  proved require survey.seen.is_empty()
+  claim every contents: List<u8> {
+    if succeeds and @holds(contents) { survey.seen == @pixels_in(contents) }
+  }
+
+  var piece = @no_piece()
+  loop {
+    invariant @has_piece(piece) and @has_read_from_file(piece)
+    invariant survey.seen == @pixels_in(piece.read)
+
+    spec previous = piece
+    if not @next_piece(edit piece) { return }
+    proof next_adds_pixels(self, previous, piece)
+    survey.add(piece.pixels())
+  }
+}
+
+fn Original.write_all(self, edit draft: Draft, add: fn([u8]) fails io.Error) {
+  proved require draft.bytes.is_empty()
+  claim every contents: List<u8> {
+    if succeeds and @holds(contents) {
+      @is_adjusted_file(draft.recipe, draft.strength, contents, draft.bytes)
+    }
+  }
+
+  var piece = @no_piece()
+  loop {
+    invariant @is_drafted(piece, draft) and @has_read_from_file(piece)
+
+    spec previous = piece
+    if not @next_piece(edit piece) { return }
+    proof next_is_pending(self, previous, piece, draft)
+    @write_piece(edit piece, edit draft, add)
+  }
+}
+
+// Most pictures need no easing, so this writes one at full strength while it's being surveyed. If
+// that burns too many pixels, only the survey goes on.
+fn Original.survey_and_write(
+  self,
+  edit survey: Survey,
+  edit draft: Draft,
+  add: fn([u8]) fails io.Error,
+) {
+  proved require survey.seen.is_empty() and draft.bytes.is_empty()
+  claim every contents: List<u8> {
+    if succeeds and @holds(contents) {
+      survey.seen == @pixels_in(contents)
+        and (survey.needs_easing()
+          or @is_adjusted_file(draft.recipe, draft.strength, contents, draft.bytes))
+    }
+  }
+
+  var piece = @no_piece()
+  loop {
+    invariant @has_piece(piece) and @has_read_from_file(piece)
+    invariant survey.seen == @pixels_in(piece.read)
+    invariant survey.needs_easing() or @is_drafted(piece, draft)
+
+    spec previous = piece
+    if not @next_piece(edit piece) { return }
+    proof next_adds_pixels(self, previous, piece)
+    proof if not survey.needs_easing() { next_is_pending(self, previous, piece, draft) }
+    survey.add(piece.pixels())
+    if not survey.needs_easing() { @write_piece(edit piece, edit draft, add) }
+  }
+}
+
+// How a picture was eased, and for proofs, the file that was saved.
+pub data Saved { easing: Easing?, file: ProofOnly<List<u8>> }
 
 type NeedsEasing {}
 
-// Most pictures need no easing, so this writes one at full strength while it's being surveyed. If
-// that burns too many pixels, only the survey goes on, and nothing is saved.
-fn Original.try_full_strength(
-  self,
-  recipe: [Step],
-  edit survey: Survey,
-  out: io.Folder,
-  name: Str,
-) {
-  claim if not old survey.may_need_easing { not survey.needs_easing() }
-
-  passes = merge.merge(recipe, full_strength)
-  out.save_with(name, add => {
-    @each_piece((edit piece) => {
-      survey.add(piece.pixels())
-      if not survey.needs_easing() { piece.write(passes, add) }
-    })
-
-    if survey.needs_easing() { fail NeedsEasing {} }
-  }) catch NeedsEasing(_) {}
-}
-
-// Saves the picture with as much of the recipe's brightening as the allowance permits. Returns none
-// if that was all of it.
+// Saves the picture with as much of the recipe's brightening as the allowance permits.
 pub fn Original.adjust(
   self,
   recipe: [Step],
   allowance: Allowance,
   out: io.Folder,
   name: Str,
-) -> Easing? {
-  claim if succeeds and recipe.is_empty() { result is none }
-  claim before Piece.write(_, passes, _) { not recipe.is_empty() or passes.is_empty() }
+) -> Saved {
+  // One save is completed, or none if this fails. So a draft that's turned down is never kept.
+  claim before io.Folder.save_with(_, path) {
+    path == name and io.Folder.save_with never returned _
+  }
 
-  var survey = Survey(recipe, allowance, (@when_opened.size - @header_size) / 3)
+  claim succeeds == io.Folder.save_with returned _
+
+  claim if succeeds and recipe.is_empty() { result.easing is none }
+  claim every contents: List<u8> {
+    if succeeds and @holds(contents) and recipe.is_empty() { result.file == contents }
+  }
+
+  claim every contents: List<u8> {
+    if succeeds and @holds(contents) {
+      allowed = highlights.allowed_pixels(allowance, (@size - @header_size) / 3)
+      highlights.is_easing_for(recipe, allowed, @pixels_in(contents), result.easing)
+        and @is_adjusted_file(
+          recipe,
+          result.easing?.strength else full_strength,
+          contents,
+          result.file,
+        )
+    }
+  }
+
+  var survey = Survey(recipe, allowance, (@size - @header_size) / 3)
 
   // To read a small picture twice costs less than to make a file that may be dropped.
-  if @when_opened.size <= @piece_bytes {
-    @each_piece((edit piece) => survey.add(piece.pixels()))
+  if @size <= @piece_bytes {
+    @survey_all(edit survey)
   } else {
-    @try_full_strength(recipe, edit survey, out, name)
-    if not survey.needs_easing() { return none }
+    var first_draft = Draft(recipe, full_strength)
+    out.save_with(name, add => {
+      @survey_and_write(edit survey, edit first_draft, add)
+      if survey.needs_easing() { fail NeedsEasing {} }
+    }) catch NeedsEasing(_) {}
+
+    if not survey.needs_easing() {
+      proof empty_recipe_copies_file(self, recipe, full_strength, first_draft.bytes)
+      return Saved { easing: survey.easing(), file: first_draft.bytes }
+    }
   }
 
   easing = survey.easing()
-  passes = merge.merge(recipe, easing?.strength else full_strength)
-  out.save_with(name, add => @each_piece((edit piece) => piece.write(passes, add)))
-  easing
+  var draft = Draft(recipe, easing?.strength else full_strength)
+  out.save_with(name, add => @write_all(edit draft, add))
+  proof empty_recipe_copies_file(self, recipe, draft.strength, draft.bytes)
+  Saved { easing, file: draft.bytes }
 }

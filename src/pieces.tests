@@ -21,7 +21,7 @@ fn open_as_original(file: [u8], piece_bytes: Size) -> Original? {
 }
 
 fn save_adjusted(original: Original, recipe: [Step]) -> Easing? {
-  original.adjust(recipe, 2, io.Folder.open_or_create("out"), "a.ppm")
+  original.adjust(recipe, 2, io.Folder.open_or_create("out"), "a.ppm").easing
 }
 
 fn expect_whole_answer(recipe: [Step], file: [u8], piece_bytes: Size) {

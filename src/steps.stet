@@ -289,3 +289,12 @@ pub proof fn keeps_order(recipe: [Step], strength: Strength, darker: Pixel, ligh
     )
   }
 }
+
+pub proof fn empty_recipe_changes_nothing(strength: Strength, before: [u8], after: [u8]) {
+  require before.size % 3 == 0, is_adjusted([], strength, before, after)
+  claim after == before
+
+  prove every at in 0..before.size { after[at] == before[at] } by {
+    prove nth_pixel(after, at / 3) == nth_pixel(before, at / 3)
+  }
+}
