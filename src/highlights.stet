@@ -180,7 +180,7 @@ pub type Survey {
 }
   claim @unbrightened.is_of(@recipe, 0) and @full.is_of(@recipe, full_strength)
   claim @at_ceiling.is_of(@recipe, @ceiling)
-  claim @suspects.size % 3 == 0
+  claim @suspects.size % 3 == 0 and @seen.size <= @pixel_count
   claim if @may_need_easing {
     @burned_in_full == burned_count(@recipe, full_strength, @seen)
       and is_permutation(pixels_of(@suspects), burned_pixels(@recipe, @ceiling, @seen))
@@ -218,6 +218,7 @@ pub fn Survey.new(recipe: [Step], allowance: Allowance, pixel_count: Size) -> Su
 
 pub fn Survey.add(edit self, pixels: [u8]) {
   require pixels.size % 3 == 0
+  proved require @seen.size + pixels.size / 3 <= @pixel_count
   claim @seen == old @seen + pixels_of(pixels)
   claim if old @needs_easing() { @needs_easing() }
 
@@ -239,6 +240,7 @@ pub fn Survey.add(edit self, pixels: [u8]) {
 fn Survey.add_block(edit self, block: [u8]) {
   require block.size <= block_bytes
   proved require block.size % 3 == 0 and @may_need_easing
+  proved require @seen.size + block.size / 3 <= @pixel_count
   claim @seen == old @seen + pixels_of(block)
   claim @burned_in_full >= old @burned_in_full
 
@@ -340,7 +342,7 @@ pub fn Survey.needs_easing(self) -> Bool { @burned_in_full > @allowed }
 
 // The answer for the pixels that have been added. It's none if they can take all the brightening.
 pub fn Survey.easing(self) -> Easing? {
-  claim if @seen.size <= @pixel_count { is_easing_for(@recipe, @allowed, @seen, result) }
+  claim is_easing_for(@recipe, @allowed, @seen, result)
   claim (result is not none) == @needs_easing()
   claim if result is some(easing) {
     easing.strength < full_strength and easing.burned_in_full > easing.allowed

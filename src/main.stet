@@ -87,6 +87,8 @@ fn outcome_of(easing: Easing?) -> Outcome {
 // Returns none if the picture has to be read whole. That goes for one that changes meanwhile too,
 // since reading it whole tries again until it's steady.
 fn Batch.adjust_in_pieces(self, name: Str) -> Outcome? {
+  claim never panics
+
   {
     original = try Original.open(@photos, name)
     some(outcome_of(original.adjust(@recipe, @allowance, @out, name).easing))
@@ -96,6 +98,8 @@ fn Batch.adjust_in_pieces(self, name: Str) -> Outcome? {
 }
 
 fn Batch.adjust_whole(self, name: Str) -> Outcome {
+  claim never panics
+
   {
     var picture = ppm.decode(@photos.read(name))
     easing = highlights.adjust(@recipe, @allowance, edit picture.pixels())

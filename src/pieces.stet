@@ -1,5 +1,8 @@
 // Adjusts a binary picture a piece at a time, so that it's never held whole, and each piece is
 // still in the processor's cache when it's adjusted and written.
+
+must not panic
+
 part proofs/drafts
 
 import io
@@ -32,11 +35,13 @@ pub fn Original.open(
 ) -> Original? {
   file = folder.open(name)
   when_opened = file.stat()
-  size = Size(when_opened.size)
+  size = try Size.of(when_opened.size)
   start = try file.read_exact(0, min(size, min(longest_header, piece_bytes)))
   header_size = try ppm.binary_header_size(start, size)
   Original { file, when_opened, size, header_size, piece_bytes }
 }
+
+fn Original.pixel_count(self) -> Size { (@size - @header_size) / 3 }
 
 // A part of the file, and the pixels that start in it. The last of those may run a byte or two past
 // its end. These bytes are carried to the next piece, with any changes that were made to them.
@@ -47,7 +52,7 @@ type Piece {
   pixels_start: Size = 0,
   pixels_end: Size = 0,
   read: ProofOnly<List<u8>> = proof_only([]),  // The file so far, as it was read.
-}
+} where pixels_start <= pixels_end <= buffer.size
 
 fn Piece.pixels(self) -> edit [u8] { @buffer[@pixels_start..@pixels_end] }
 
@@ -90,8 +95,10 @@ fn Original.next_piece(self, edit piece: Piece) -> Bool {
   piece.buffer.copy_items(piece.size, 0, carried)
   piece.start = start
   piece.size = min(@piece_bytes, @size - start)
-  piece.pixels_start = if start == 0 { @header_size } else { carried }
-  piece.pixels_end = @header_size + (start + piece.size - @header_size).round_up(3) - start
+  (piece.pixels_start, piece.pixels_end) = (
+    if start == 0 { @header_size } else { carried },
+    @header_size + (start + piece.size - @header_size).round_up(3) - start,
+  )
 
   edit unread = piece.buffer[carried..piece.pixels_end]
   if @file.read_at(start + carried, edit unread) < unread.size { fail @file.error(:changed) }
@@ -170,7 +177,7 @@ spec fn Original.pixels_in(self, contents: [u8]) -> [Pixel] {
 }
 
 fn Original.survey_all(self, edit survey: Survey) {
-  proved require survey.seen.is_empty()
+  proved require survey.seen.is_empty() and survey.pixel_count == @pixel_count()
   claim every contents: List<u8> {
     if succeeds and @holds(contents) { survey.seen == @pixels_in(contents) }
   }
@@ -214,7 +221,8 @@ fn Original.survey_and_write(
   edit draft: Draft,
   add: fn([u8]) fails io.Error,
 ) {
-  proved require survey.seen.is_empty() and draft.bytes.is_empty()
+  proved require survey.seen.is_empty() and survey.pixel_count == @pixel_count()
+  proved require draft.bytes.is_empty()
   claim every contents: List<u8> {
     if succeeds and @holds(contents) {
       survey.seen == @pixels_in(contents)
@@ -265,7 +273,7 @@ pub fn Original.adjust(
 
   claim every contents: List<u8> {
     if succeeds and @holds(contents) {
-      allowed = highlights.allowed_pixels(allowance, (@size - @header_size) / 3)
+      allowed = highlights.allowed_pixels(allowance, @pixel_count())
       highlights.is_easing_for(recipe, allowed, @pixels_in(contents), result.easing)
         and @is_adjusted_file(
           recipe,
@@ -276,7 +284,7 @@ pub fn Original.adjust(
     }
   }
 
-  var survey = Survey(recipe, allowance, (@size - @header_size) / 3)
+  var survey = Survey(recipe, allowance, @pixel_count())
 
   // To read a small picture twice costs less than to make a file that may be dropped.
   if @size <= @piece_bytes {

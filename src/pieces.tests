@@ -57,3 +57,13 @@ test "a picture that changes after it's opened isn't saved" {
   expect save_adjusted(original, look) fails io.Error { reason: :changed, .. }
   expect io.list_names("out").is_empty()
 }
+
+// A sparse file can be this large on some disks.
+test "a file that's longer than any list is left to be read whole" {
+  Fs.files["in/a.ppm"] = "P6 1 1 255 abc"
+  var stat = io.open("in/a.ppm").stat()
+  stat.size = 100 << 50
+  folder = io.Folder.open_to_read("in")
+  Disk.stat_file.answer_next(:ok(stat))
+  expect Original.open(folder, "a.ppm") is none
+}
