@@ -26,6 +26,7 @@
   file and names that start with a dot are passed over. A folder with no pictures is an error.
 - A picture that's a symbolic link, in PHOTOS or in OUT, is reported and not followed.
 - OUT is made if it's missing. It can't be the same folder as PHOTOS.
+- A text or damaged picture that doesn't fit in memory is reported like any other that fails.
 - A picture that fails leaves any earlier version of it in OUT.
 - A picture whose size or modification time changes while it's being read is read again.
 - A new picture keeps the original's form and header, comments included. The text form is written

@@ -7,6 +7,7 @@ import cores
 import io
 import printf
 import system
+import tasks
 import ./highlights { Allowance, Easing }
 import ./pieces { Original }
 import ./ppm
@@ -113,6 +114,13 @@ fn Batch.adjust_whole(self, name: Str) -> Outcome {
   }
 }
 
+// A picture that's too large for the memory fails by itself, and doesn't end the program.
+fn Batch.adjust_isolated(self, name: Str) -> Outcome {
+  tasks.isolated(() => @adjust_whole(name)) catch stop {
+    :failed("{@photos.name_of(name)}: {stop}")
+  }
+}
+
 // Hands each picture to one worker, and keeps what became of it.
 type Worklist { outcomes: List<Outcome?>, taken: Size = 0 }
 
@@ -148,7 +156,7 @@ fn Batch.adjust_all_in_pieces(self) -> List<Outcome?> {
 fn Batch.adjust_all(self) -> List<Outcome> {
   outcomes = @adjust_all_in_pieces()
   indexes = List.filled_by(@names.size, index => index)
-  cores.map(indexes, index => outcomes[index] else @adjust_whole(@names[index]))
+  cores.map(indexes, index => outcomes[index] else @adjust_isolated(@names[index]))
 }
 
 fn print_message(message: Str) { Log.line("adjust: {system.unquoted_line(message)}") }

@@ -42,5 +42,17 @@ expect_exit 0 "$PROGRAM" look photos hard
 cmp expected hard/mug.ppm
 cmp original photos/mug.ppm
 
+# A picture that doesn't fit in memory is reported, and the others are still written. It's sparse.
+mkdir mixed
+cp original mixed/binary.ppm
+cp original mixed/huge.ppm
+dd if=/dev/null of=mixed/huge.ppm bs=1048576 seek=1024 2> /dev/null
+printf 'P3 1 1 255 40 40 50' > mixed/text.ppm
+expect_exit 1 env STET_MEMORY=200M "$PROGRAM" look mixed rest
+expect_text err 'adjust: mixed/huge.ppm: the work ran out of memory'
+expect_text err 'adjust: wrote 2 of 3 pictures'
+cmp expected rest/binary.ppm
+expect_text rest/text.ppm '50 50 63'
+
 expect_exit 0 "$PROGRAM" --help
 expect_text out usage
