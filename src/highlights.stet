@@ -157,7 +157,58 @@ pub spec fn is_easing_for(recipe: [Step], allowed: Int, pixels: [Pixel], answer:
     and easing.allowed == allowed
 }
 
-pub spec fn burned_pixels(recipe: [Step], strength: Strength, pixels: [Pixel]) -> [Pixel] {
+// Whether `after` is the recipe on `before`, at the right strength, which `answer` reports.
+pub spec fn is_eased(
+  recipe: [Step],
+  allowance: Allowance,
+  before: [u8],
+  after: [u8],
+  answer: Easing?,
+) -> Bool {
+  allowed = before.size / 3 * allowance.units / 1_000_000
+  is_easing_for(recipe, allowed, pixels_of(before), answer)
+    and steps.is_adjusted(recipe, answer?.strength else full_strength, before, after)
+}
+
+pub spec fn without_brightening(recipe: [Step]) -> [Step] {
+  recipe.filter(step => step is not :tone(:brighten, _))
+}
+
+// What the owner relies on, in terms of the new picture, with no word of strengths or burning.
+pub proof fn eased_picture_is_unharmed(
+  recipe: [Step],
+  allowance: Allowance,
+  before: [u8],
+  after: [u8],
+  answer: Easing?,
+) {
+  require is_eased(recipe, allowance, before, after, answer)
+
+  spec white_anyway = pixels_of(before)
+    .count(pixel => after_steps(without_brightening(recipe), full_strength, pixel) == white)
+
+  // Brightening adds no more pure white than the owner's percentage of the picture.
+  claim (pixels_of(after).count(pixel => pixel == white) - white_anyway) * 1_000_000
+    <= before.size / 3 * allowance.units
+
+  // A white backdrop stays white.
+  claim every index in 0..before.size / 3 {
+    if pixels_of(before)[index] == white { pixels_of(after)[index] == white }
+  }
+
+  // No picture is eased that has nothing to ease, or if the owner has turned easing off.
+  claim if without_brightening(recipe) == recipe or allowance == 100 { answer is none }
+
+  no_strength_is_no_brightening(recipe)
+  white_is_burned_or_was_coming(
+    recipe,
+    answer?.strength else full_strength,
+    pixels_of(before),
+    pixels_of(after),
+  )
+}
+
+spec fn burned_pixels(recipe: [Step], strength: Strength, pixels: [Pixel]) -> [Pixel] {
   pixels.filter(pixel => is_burned(recipe, strength, pixel))
 }
 
@@ -364,9 +415,7 @@ pub fn Survey.easing(self) -> Easing? {
 // that was all of it.
 pub fn adjust(recipe: [Step], allowance: Allowance, edit pixels: [u8]) -> Easing? {
   require pixels.size % 3 == 0
-  spec allowed = allowed_pixels(allowance, (old pixels).size / 3)
-  claim is_easing_for(recipe, allowed, pixels_of(old pixels), result)
-  claim steps.is_adjusted(recipe, result?.strength else full_strength, old pixels, pixels)
+  claim is_eased(recipe, allowance, old pixels, pixels, result)
   claim if recipe.is_empty() { pixels == old pixels and result is none }
   claim if result is some(easing) {
     easing.strength < full_strength and easing.burned_in_full > easing.allowed

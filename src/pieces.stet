@@ -273,13 +273,14 @@ pub fn Original.adjust(
 
   claim every contents: List<u8> {
     if succeeds and @holds(contents) {
-      allowed = highlights.allowed_pixels(allowance, @pixel_count())
-      highlights.is_easing_for(recipe, allowed, @pixels_in(contents), result.easing)
-        and @is_adjusted_file(
+      (header, pixels) = (contents[..@header_size], contents[@header_size..])
+      header.is_prefix_of(result.file)
+        and highlights.is_eased(
           recipe,
-          result.easing?.strength else full_strength,
-          contents,
-          result.file,
+          allowance,
+          pixels,
+          result.file[@header_size..],
+          result.easing,
         )
     }
   }

@@ -148,3 +148,32 @@ proof fn white_pixels_go_on(
   steps.pixels_go_on(bytes, start, end)
   steps.pixels_join(kept, found)
 }
+
+proof fn no_strength_is_no_brightening(recipe: [Step]) {
+  claim every pixel: Pixel {
+    after_steps(recipe, 0, pixel) == after_steps(without_brightening(recipe), full_strength, pixel)
+  }
+
+  if recipe.last() is some(last) {
+    earlier = recipe[..recipe.size - 1]
+    no_strength_is_no_brightening(earlier)
+    if last is :tone(:brighten, _) {
+      prove without_brightening(recipe) == without_brightening(earlier)
+    } else {
+      prove without_brightening(recipe) == without_brightening(earlier) + [last]
+    }
+  }
+}
+
+proof fn white_is_burned_or_was_coming(
+  recipe: [Step],
+  strength: Strength,
+  before: [Pixel],
+  after: [Pixel],
+) {
+  require after.size == before.size
+  require every index, pixel in before { after[index] == after_steps(recipe, strength, pixel) }
+  claim after.count(pixel => pixel == white)
+    <= burned_count(recipe, strength, before)
+      + before.count(pixel => after_steps(recipe, 0, pixel) == white)
+}
