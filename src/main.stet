@@ -13,6 +13,7 @@ import ./pieces { Original }
 import ./ppm
 import ./recipe
 import ./steps { Step }
+import ./whole
 
 // Pictures are only ever saved whole, and only once the two folders are known to differ.
 claim never uses files except [
@@ -102,9 +103,8 @@ fn Batch.adjust_whole(self, name: Str) -> Outcome {
   claim never panics
 
   {
-    var picture = ppm.decode(@photos.read(name))
-    easing = highlights.adjust(@recipe, @allowance, edit picture.pixels())
-    @out.save(name, picture.encode())
+    (file, easing) = whole.adjust(@recipe, @allowance, @photos.read(name))
+    @out.save(name, file)
     outcome_of(easing)
   } catch e {
     match e {

@@ -6,7 +6,7 @@ pub type Form = binary | text
 // The header is kept as it came, comments and all. A binary file is used where it was read, so its
 // pixels are never copied.
 pub type Picture {
-  form: Form,
+  pub readonly form: Form,
   bytes: List<u8>,  // The header, and then the pixels.
   header_size: Size,
 } where header_size <= bytes.size
@@ -63,6 +63,7 @@ fn read_header_number(file: [u8], edit at: Size) -> Int {
 fn read_text_levels(file: [u8], header_size: Size, count: Int) -> List<u8> {
   require 1 <= header_size <= file.size
   claim if succeeds { result.size == header_size + max(count, 0) }
+  claim if succeeds { result[..header_size] == file[..header_size] }
 
   var bytes = copy file[..header_size], at: Size = header_size - 1
   for _ in 0..count {
@@ -113,6 +114,12 @@ pub fn binary_header_size(start: [u8], file_size: Size) -> Size? {
 }
 
 pub fn decode(take file: List<u8>) -> Picture {
+  claim if succeeds {
+    result.pixels().size % 3 == 0 and result.header().is_prefix_of(file)
+  }
+
+  claim if succeeds and result.form is :binary { result.file_with(result.pixels()) == file }
+
   Header { form, size: header_size, level_count } = read_header(file)
   match form {
     :binary => {
@@ -127,12 +134,30 @@ pub fn decode(take file: List<u8>) -> Picture {
 // The red, green and blue of each pixel in turn.
 pub fn Picture.pixels(self) -> edit [u8] { @bytes[@header_size..] }
 
+pub spec fn Picture.header(self) -> [u8] { @bytes[..@header_size] }
+
+spec fn as_text(levels: [u8]) -> [u8] {
+  last = levels.last() else return []
+  as_text(levels[..levels.size - 1])
+    + decimal(last)
+    + [if levels.size % 3 == 0 { '\n' } else { ' ' }]
+}
+
+// The file that has this picture's form and header, and these pixels.
+pub spec fn Picture.file_with(self, pixels: [u8]) -> [u8] {
+  @header() + if @form is :binary { pixels } else { as_text(pixels) }
+}
+
 // The text form gets one pixel to a line, which keeps within the format's 70 columns.
 pub fn Picture.encode(take self) -> List<u8> {
+  claim result == @file_with(@pixels())
+
   if @form is :binary { return @bytes }
 
   var file = copy @bytes[..@header_size]
   for index, level in @bytes[@header_size..] {
+    invariant file == @header() + as_text(@pixels()[..index])
+
     file.extend_number(level, 10)
     file.push(if index % 3 == 2 { '\n' } else { ' ' })
   }

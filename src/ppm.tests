@@ -64,3 +64,44 @@ test "any damage gives whole pixels or a refusal" (position: u16, new_byte: u8?)
   pixels = pixels_of(file) catch _ { return }
   expect pixels.size > 0 and pixels.size % 3 == 0
 }
+
+type Gap = space | tab | new_line | windows_line | comment | comment_to_return
+
+table Gap.text(self) -> Str {
+  :space             => " "
+  :tab               => "\t"
+  :new_line          => "\n"
+  :windows_line      => "\r\n"
+  :comment           => "# 12 34\n"
+  :comment_to_return => " #5\r"
+}
+
+// No claim says which levels a text file spells, or where a header ends.
+test "text gives its levels however they're spaced, and they survive being written" (
+  pixels: List<[(Gap, u8); 3]>,
+  last: [(Gap, u8); 3],
+) {
+  var file = "P3 {pixels.size + 1} 1 255\n", levels = List<u8>()
+  for pixel in pixels + [last] {
+    for (gap, level) in pixel {
+      file.add("{gap.text()}{level}")
+      levels.push(level)
+    }
+  }
+
+  expect pixels_of(file) == levels
+  expect pixels_of(decode(file.bytes).encode()) == levels
+}
+
+test "the start of a binary file shows where its header ends, once it has all of that" (
+  gaps: [Gap; 3],
+  pixel: [u8; 3],
+) {
+  header = "P6{gaps[0].text()}1{gaps[1].text()}1{gaps[2].text()}255\n"
+  file = concat([header, pixel])
+  expect pixels_of(file) == pixel
+  for end in 0..=file.size {
+    expect binary_header_size(file[..end], file.size)
+      == if end < header.size { none } else { header.size }
+  }
+}
