@@ -66,6 +66,21 @@ fn is_picture_name(name: Str) -> Bool {
 }
 
 fn prepare(options: Options) -> Batch {
+  // The batch's two folders are the ones that were named, and were found to differ.
+  spec photos_path = options.photos.path()
+  spec out_path = options.out.path()
+  claim if succeeds {
+    (any io.Folder.open_to_read(path) returned folder {
+      path == photos_path and identical(folder, result.photos)
+    })
+      and (any io.Folder.open_or_create(path) returned folder {
+        path == out_path and identical(folder, result.out)
+      })
+      and last io.is_same_file(photos_path, out_path) returned false
+  }
+
+  claim if succeeds { result.allowance == options.allowance }
+
   recipe_steps = read_recipe(options.recipe)
   photos = io.Folder.open_to_read(options.photos.path())
   names = photos.list_names().filter(name => is_picture_name(name))
@@ -82,6 +97,14 @@ fn prepare(options: Options) -> Batch {
   Batch { recipe: recipe_steps, allowance: options.allowance, photos, out, names }
 }
 
+spec fn Outcome.tells(self, easing: Easing?) -> Bool {
+  match self {
+    :adjusted => easing is none
+    :eased(reported) => easing == reported
+    :failed(_) => false
+  }
+}
+
 fn outcome_of(easing: Easing?) -> Outcome {
   if easing is some(reduced) { :eased(reduced) } else { :adjusted }
 }
@@ -90,6 +113,16 @@ fn outcome_of(easing: Easing?) -> Outcome {
 // since reading it whole tries again until it's steady.
 fn Batch.adjust_in_pieces(self, name: Str) -> Outcome? {
   claim never panics
+  claim before Original.open(folder, path) { identical(folder, @photos) and path == name }
+  claim before Original.adjust(_, steps, allowance, folder, path) {
+    steps == @recipe and allowance == @allowance and identical(folder, @out) and path == name
+  }
+
+  claim every Original.adjust returned saved {
+    result is some(outcome) and outcome.tells(saved.easing)
+  }
+
+  claim result is none | some(:failed(_)) or Original.adjust returned _
 
   {
     original = try Original.open(@photos, name)
@@ -101,6 +134,23 @@ fn Batch.adjust_in_pieces(self, name: Str) -> Outcome? {
 
 fn Batch.adjust_whole(self, name: Str) -> Outcome {
   claim never panics
+  claim before io.Folder.read(folder, path) { identical(folder, @photos) and path == name }
+  claim before whole.adjust(steps, allowance, original) {
+    steps == @recipe and allowance == @allowance and last io.Folder.read returned original
+  }
+
+  claim before io.Folder.save(folder, path, bytes) {
+    identical(folder, @out)
+      and path == name
+      and last whole.adjust returned adjusted
+      and adjusted.0 == bytes
+  }
+
+  claim if result is :failed(_) {
+    io.Folder.save never returned _
+  } else {
+    io.Folder.save returned _ and last whole.adjust returned adjusted and result.tells(adjusted.1)
+  }
 
   {
     (file, easing) = whole.adjust(@recipe, @allowance, @photos.read(name))
@@ -167,9 +217,40 @@ fn easing_line(name: Str, easing: Easing) -> Text {
     + "{easing.allowed.with_commas()} allowed)"
 }
 
+spec fn eased_indexes(outcomes: [Outcome]) -> [Int] {
+  range_list(0, outcomes.size).filter(index => outcomes[index] is :eased(_))
+}
+
+proof fn eased_take_turns(outcomes: [Outcome], index: Int) {
+  require 0 <= index < outcomes.size
+
+  spec earlier = range_list(0, index).count(at => outcomes[at] is :eased(_))
+  claim if outcomes[index] is :eased(_) { eased_indexes(outcomes).get(earlier) == index }
+
+  prove range_list(0, outcomes.size)
+    == range_list(0, index) + [index] + range_list(index + 1, outcomes.size)
+}
+
 // Prints what became of the pictures, and returns the exit code.
 fn report(names: [Text], outcomes: [Outcome]) -> u8 {
+  require names.size == outcomes.size
+
+  // The list has a line for each picture that was eased, in order, and no other.
+  claim Console.print.calls.size == eased_indexes(outcomes).size
+  claim before Console.print(line) {
+    eased_indexes(outcomes).get(Console.print.calls.size) is some(index)
+      and outcomes.get(index) is some(:eased(easing))
+      and names.get(index) is some(name)
+      and line == easing_line(name, easing)
+  }
+
+  claim (result == 0) == outcomes.all(outcome => outcome is not :failed(_))
+
   for index, outcome in outcomes {
+    invariant Console.print.calls.size
+      == range_list(0, index).count(at => outcomes[at] is :eased(_))
+
+    proof eased_take_turns(outcomes, index)
     match outcome {
       :adjusted => {}
       :eased(easing) => Console.print(easing_line(names[index], easing))

@@ -260,8 +260,8 @@ pub fn Original.adjust(
   name: Str,
 ) -> Saved {
   // One save is completed, or none if this fails. So a draft that's turned down is never kept.
-  claim before io.Folder.save_with(_, path) {
-    path == name and io.Folder.save_with never returned _
+  claim before io.Folder.save_with(folder, path) {
+    identical(folder, out) and path == name and io.Folder.save_with never returned _
   }
 
   claim succeeds == io.Folder.save_with returned _
