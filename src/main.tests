@@ -153,6 +153,25 @@ test "a header may be of any length" with scenarios {
   })
 }
 
+test "a picture that changes once it's opened is read again, and listed by what it then holds"
+    with Fs, Disk, FileInfo, FileControl = system.FakeDisk.new() {
+  Fs.files["in/plate.ppm"] = concat(["P6 1 1 255 ", [100, 100, 100]])
+  before = io.open("in/plate.ppm").stat()
+  _ = tasks.sleep(1s)
+  io.open_to_write("in/plate.ppm").write_at(11, [240, 240, 240])
+  batch = Batch {
+    recipe: [:tone(:brighten, 25)],
+    allowance: 0,
+    photos: io.Folder.open_to_read("in"),
+    out: io.Folder.open_or_create("out"),
+    names: ["plate.ppm"],
+  }
+
+  Disk.stat_file.answer_next(:ok(before))
+  expect batch.adjust_all() == [:eased(Easing { strength: 24, burned_in_full: 1, allowed: 0 })]
+  expect io.read("out/plate.ppm") == concat(["P6 1 1 255 ", [254, 254, 254]])
+}
+
 // One picture, since it's each picture that's saved whole, and not the batch. A text one is read
 // whole, and a binary one in pieces, whether or not it's eased.
 fn with_one_picture(scene: fn()) {

@@ -1,5 +1,6 @@
 import random
 import system { FakeDisk }
+import tasks
 
 with Fs, Disk, FileInfo, FileControl = FakeDisk.new()
 
@@ -54,6 +55,15 @@ test "a picture that changes after it's opened isn't saved" {
   file = picture("", 40, each(100, 255))
   original = open_as_original(file, 32) else panic("it wasn't read in pieces")
   io.open_to_write("in/a.ppm").resize(file.size + each(-50, -1, 3))
+  expect save_adjusted(original, look) fails io.Error { reason: :changed, .. }
+  expect io.list_names("out").is_empty()
+}
+
+test "nor is one that's rewritten with as many bytes" {
+  file = picture("", 40, each(100, 255))
+  original = open_as_original(file, each(32, 4096)) else panic("it wasn't read in pieces")
+  _ = tasks.sleep(1s)
+  io.open_to_write("in/a.ppm").write_at(file.size - 3, [250, 250, 250])
   expect save_adjusted(original, look) fails io.Error { reason: :changed, .. }
   expect io.list_names("out").is_empty()
 }
