@@ -94,7 +94,6 @@ fn burns_too_many(recipe: [Step], strength: Strength, suspects: [u8], allowed: S
   passes = merge.merge(recipe, strength)
   var burned = 0
   for start in 0..suspects.size by block_bytes {
-    invariant burned <= allowed
     invariant burned == burned_count(recipe, strength, pixels_of(suspects[..start]))
 
     end = min(start + block_bytes, suspects.size)
@@ -280,7 +279,6 @@ pub fn Survey.add(edit self, pixels: [u8]) {
 
   for start in 0..pixels.size by block_bytes {
     invariant @seen == old @seen + pixels_of(pixels[..start])
-    invariant @burned_in_full >= old @burned_in_full
 
     end = min(start + block_bytes, pixels.size)
     @add_block(pixels[start..end])

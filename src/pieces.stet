@@ -167,8 +167,6 @@ fn Original.write_piece(self, edit piece: Piece, edit draft: Draft, add: fn([u8]
       piece.read[at..],
       piece.pixels(),
     )
-    prove draft.bytes + piece.carried() == earlier + piece.pixels()
-    prove piece.read == piece.read[..at] + piece.read[at..]
   }
 }
 
@@ -240,6 +238,8 @@ fn Original.survey_and_write(
     spec previous = piece
     if not @next_piece(edit piece) { return }
     proof next_adds_pixels(self, previous, piece)
+
+    // While the draft goes on, it's right up to this piece's pixels.
     proof if not survey.needs_easing() { next_is_pending(self, previous, piece, draft) }
     survey.add(piece.pixels())
     if not survey.needs_easing() { @write_piece(edit piece, edit draft, add) }

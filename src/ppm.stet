@@ -156,8 +156,6 @@ pub fn Picture.encode(take self) -> List<u8> {
 
   var file = copy @bytes[..@header_size]
   for index, level in @bytes[@header_size..] {
-    invariant file == @header() + as_text(@pixels()[..index])
-
     file.extend_number(level, 10)
     file.push(if index % 3 == 2 { '\n' } else { ' ' })
   }

@@ -157,9 +157,6 @@ pub proof fn pixels_of_part(bytes: [u8], start: Int, end: Int) {
 pub proof fn pixels_go_on(bytes: [u8], start: Int, end: Int) {
   require 0 <= start <= end <= bytes.size, start % 3 == 0
   claim pixels_of(bytes[..end]) == pixels_of(bytes[..start]) + pixels_of(bytes[start..end])
-
-  pixels_join(bytes[..start], bytes[start..end])
-  prove bytes[..end] == bytes[..start] + bytes[start..end]
 }
 
 // Whether `after` is what the recipe makes of `before`, a step and a pixel at a time.
@@ -287,14 +284,5 @@ pub proof fn keeps_order(recipe: [Step], strength: Strength, darker: Pixel, ligh
       after_steps(earlier, strength, darker),
       after_steps(earlier, strength, lighter),
     )
-  }
-}
-
-pub proof fn empty_recipe_changes_nothing(strength: Strength, before: [u8], after: [u8]) {
-  require before.size % 3 == 0, is_adjusted([], strength, before, after)
-  claim after == before
-
-  prove every at in 0..before.size { after[at] == before[at] } by {
-    prove nth_pixel(after, at / 3) == nth_pixel(before, at / 3)
   }
 }

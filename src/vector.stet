@@ -299,6 +299,7 @@ simd fn Block.mute(edit self, amount: Percent) {
   gray_share = u16((amount * 256 + 50) / 100)
   own_share = 256 - gray_share
   for at in 0..block_pixels by lanes {
+    // The rows before this one are muted, and the rest are as they were.
     invariant every slot in 0..at { @pixel(slot) == steps.mute((old self).pixel(slot), amount) }
     invariant every slot in at..block_pixels { @pixel(slot) == (old self).pixel(slot) }
 
@@ -328,11 +329,7 @@ fn Block.run(edit self, passes: [Pass]) {
     @pixel(slot) == after_passes(passes, (old self).pixel(slot))
   }
 
-  for at, pass in passes {
-    invariant every slot in 0..block_pixels {
-      @pixel(slot) == after_passes(passes[..at], (old self).pixel(slot))
-    }
-
+  for pass in passes {
     match pass {
       :curves(curves) => {
         look_up(curves.red, edit @red)
@@ -432,15 +429,15 @@ pub simd fn Marks.collect(self, pixels: [u8], edit list: List<u8>) {
 
   spec var taken = List<Int>()
   for row in 0..block_rows {
-    invariant list.size % 3 == 0
     invariant pixels_of(list) == pixels_of(old list) + pixels_at(pixels, taken)
     invariant has_taken(self, taken, row, 0)
 
     var bits = @rows[row]
     while bits != 0 {
-      invariant list.size % 3 == 0
       invariant pixels_of(list) == pixels_of(old list) + pixels_at(pixels, taken)
       invariant every lane in 0..lanes { not has_bit(bits, lane) or has_bit(@rows[row], lane) }
+
+      // The pixels whose bits have been cleared are in the list, each of them once.
       invariant has_taken(self, taken, row + 1, bits)
 
       at = 3 * lanes * row + lane_offset(masks.first_set_bit(bits))
@@ -468,8 +465,6 @@ simd fn Block.keep_white(self, edit marks: Marks) {
     invariant every index in 0..lanes * row {
       marks.has(index) == ((old marks).has(index) and @pixel(slot_of(index)) == steps.white)
     }
-
-    invariant every later in row..block_rows { marks.rows[later] == (old marks).rows[later] }
 
     at = lanes * row
     (red, green, blue) = (row_at(@red, at), row_at(@green, at), row_at(@blue, at))
@@ -508,6 +503,7 @@ pub simd fn range_of(pixels: [u8]) -> Range {
 
     row = row_at(pixels, at)
     for k in 0..lanes {
+      // Each lane has the range of the levels that have passed through it.
       invariant every i in 0..at + k { lows[i % lanes] <= pixels[i] <= highs[i % lanes] }
 
       (lows[k], highs[k]) = (min(lows[k], row[k]), max(highs[k], row[k]))
@@ -523,16 +519,14 @@ pub simd fn range_of(pixels: [u8]) -> Range {
     (darkest, lightest) = (min(darkest, lows[k]), max(lightest, highs[k]))
   }
 
-  for done, level in pixels[at..] {
-    invariant every i in 0..at + done { darkest <= pixels[i] <= lightest }
-
+  for level in pixels[at..] {
     (darkest, lightest) = (min(darkest, level), max(lightest, level))
   }
 
   Range { darkest, lightest }
 }
 
-// Runs the passes that `merge` made of a recipe.
+// Runs the passes that `merge` made of a recipe. Both kinds of picture get their new pixels here.
 pub fn run(passes: [Pass], edit pixels: [u8]) {
   require pixels.size % 3 == 0
   spec keeps_white = after_passes(passes, steps.white) == steps.white

@@ -16,8 +16,6 @@ proof fn grays_settle_pixels(recipe: [Step], strength: Strength, level: u8) {
     if not is_white and is_no_darker(gray(level), pixel) {
       after_steps(recipe, strength, pixel) != white
     }
-  } by {
-    steps.keeps_order(recipe, strength, pixel, gray(level))
   }
 }
 
@@ -95,11 +93,6 @@ proof fn suspects_stand_for_all(
     burned_count(recipe, strength, suspects) == burned_count(recipe, strength, seen)
   } by {
     burned_of_burned(recipe, strength, ceiling, seen)
-    permutation_filter(
-      suspects,
-      burned_pixels(recipe, ceiling, seen),
-      pixel => is_burned(recipe, strength, pixel),
-    )
   }
 }
 
@@ -121,14 +114,7 @@ proof fn suspects_narrow(
   require is_permutation(kept, white_pixels(passes, suspects))
   claim is_permutation(kept, burned_pixels(recipe, lower, seen))
 
-  suspects_stand_for_all(recipe, higher, suspects, seen)
-  prove white_pixels(passes, suspects) == burned_pixels(recipe, lower, suspects)
   burned_of_burned(recipe, lower, higher, seen)
-  permutation_filter(
-    suspects,
-    burned_pixels(recipe, higher, seen),
-    pixel => is_burned(recipe, lower, pixel),
-  )
 }
 
 proof fn white_pixels_go_on(

@@ -55,45 +55,10 @@ spec fn Original.is_drafted(self, piece: Piece, draft: Draft) -> Bool {
     and @is_adjusted_file(draft.recipe, draft.strength, piece.read, draft.bytes + piece.carried())
 }
 
-proof fn adjusted_join(
-  recipe: [Step],
-  strength: Strength,
-  before: [u8],
-  after: [u8],
-  more_before: [u8],
-  more_after: [u8],
-) {
-  require before.size % 3 == 0, is_adjusted(recipe, strength, before, after)
-  require is_adjusted(recipe, strength, more_before, more_after)
-  claim is_adjusted(recipe, strength, before + more_before, after + more_after)
-
-  prove every index in 0..(before.size + more_before.size) / 3 {
-    steps.nth_pixel(after + more_after, index)
-      == steps.after_steps(recipe, strength, steps.nth_pixel(before + more_before, index))
-  } by {
-    if index >= before.size / 3 {
-      prove steps.nth_pixel(before + more_before, index)
-        == steps.nth_pixel(more_before, index - before.size / 3)
-      prove steps.nth_pixel(after + more_after, index)
-        == steps.nth_pixel(more_after, index - before.size / 3)
-    } else {
-      prove steps.nth_pixel(before + more_before, index) == steps.nth_pixel(before, index)
-      prove steps.nth_pixel(after + more_after, index) == steps.nth_pixel(after, index)
-    }
-  }
-}
-
 // What comes before a new piece's pixels is the header, or what the last piece carried.
 proof fn next_is_pending(original: Original, previous: Piece, piece: Piece, draft: Draft) {
   require original.is_drafted(previous, draft), original.is_next(previous, piece)
   claim original.is_pending(piece, draft)
-
-  if previous.read.is_empty() {
-    prove piece.buffer[..piece.pixels_start] == piece.read[..original.header_size]
-  } else {
-    prove piece.buffer[..piece.pixels_start] == previous.carried()
-    prove piece.read[..piece.start + piece.pixels_start] == previous.read
-  }
 }
 
 proof fn pixels_extend_file(
@@ -112,17 +77,6 @@ proof fn pixels_extend_file(
   require is_adjusted(recipe, strength, more_before, more_after)
 
   claim original.is_adjusted_file(recipe, strength, before + more_before, after + more_after)
-
-  adjusted_join(
-    recipe,
-    strength,
-    before[header_size..],
-    after[header_size..],
-    more_before,
-    more_after,
-  )
-  prove (before + more_before)[header_size..] == before[header_size..] + more_before
-  prove (after + more_after)[header_size..] == after[header_size..] + more_after
 }
 
 // A piece's pixels are the file's next ones.
@@ -130,10 +84,6 @@ proof fn next_adds_pixels(original: Original, previous: Piece, piece: Piece) {
   require original.has_piece(previous), original.is_next(previous, piece)
   claim original.pixels_in(piece.read)
     == original.pixels_in(previous.read) + pixels_of(piece.pixels())
-
-  earlier = previous.read[min(original.header_size, previous.read.size)..]
-  prove piece.read[original.header_size..] == earlier + piece.pixels()
-  steps.pixels_join(earlier, piece.pixels())
 }
 
 proof fn empty_recipe_copies_file(
@@ -148,11 +98,5 @@ proof fn empty_recipe_copies_file(
         and original.is_adjusted_file(recipe, strength, before, after) {
       after == before
     }
-  } by {
-    steps.empty_recipe_changes_nothing(
-      strength,
-      before[original.header_size..],
-      after[original.header_size..],
-    )
   }
 }

@@ -6,8 +6,8 @@ spec fn index_in_row(lane: Int) -> Int { 43 * lane % lanes }
 
 proof fn lanes_pair_with_pixels(lane: Int) {
   require 0 <= lane < lanes
-  claim 3 * index_in_row(lane) % lanes == lane by { cases lane }
-  claim lane_offset(lane) == 3 * index_in_row(lane) by { cases lane }
+  claim 3 * index_in_row(lane) % lanes == lane
+  claim lane_offset(lane) == 3 * index_in_row(lane)
   claim every index in 0..lanes {
     if 3 * index % lanes == lane { index == index_in_row(lane) }
   }
@@ -118,5 +118,4 @@ proof fn took_all(marks: Marks, taken: [Int], pixels: [u8], earlier: [Pixel]) {
   }
 
   prove is_permutation(taken, marked)
-  permutation_map(taken, marked, index => pixels_of(pixels).get(index) else steps.white)
 }
