@@ -28,7 +28,8 @@
 - OUT is made if it's missing. It can't be the same folder as PHOTOS.
 - A text or damaged picture that doesn't fit in memory is reported like any other that fails.
 - A picture that fails leaves any earlier version of it in OUT.
-- A picture whose size or modification time changes while it's being read is read again.
+- A picture whose size or modification time changes while it's being read is read again. A rewrite
+  that keeps both isn't noticed.
 - A new picture keeps the original's form and header, comments included. The text form is written
   one pixel to a line, without any comments that were among its pixels.
 - A file with anything after its last pixel, such as a second picture, is refused. The text form may
