@@ -26,3 +26,7 @@ test "an amount is a whole number from 0 to 100" {
   amount = each("101", "-1", "1.5", "%", "5%%", "lots", "99999999999999999999999")
   expect parse("warm {amount}") fails InvalidLine { number: 1, problem: :bad_amount }
 }
+
+test "a comment ends at a carriage return" {
+  expect parse("# Our look\rbrighten 25\r") == [:tone(:brighten, 25)]
+}
