@@ -5,13 +5,40 @@ test "comments, blank lines, capitals and percent signs" {
 
 test "a recipe may be empty" { expect parse(each("", "\n \n", "# nothing yet")).is_empty() }
 
-test "every recipe reads back as it was written" (recipe: List<Step>) {
-  lines = recipe.map(step => match step {
-    :tone(tone, amount) => "{tone.name} {amount}"
-    :mute(amount) => "mute {amount}"
-  })
+// Whatever an editor may show as the end of a line.
+table LineEnd     | text: Str {
+  line_feed       | "\n"
+  windows         | "\r\n"
+  carriage_return | "\r"
+  vertical_tab    | "\u{b}"
+  form_feed       | "\u{c}"
+  next_line       | "\u{85}"
+  line            | "\u{2028}"
+  paragraph       | "\u{2029}"
+}
 
-  expect parse(lines.join("\n")) == recipe
+type Line { step: Step?, has_comment: Bool, end: LineEnd }
+
+fn Line.text(self) -> Text {
+  content = match @step {
+    some(:tone(tone, amount)) => "{tone.name} {amount}"
+    some(:mute(amount)) => "mute {amount}"
+    none => " "
+  }
+
+  content + if @has_comment { "# not cool 5" } else { "" }
+}
+
+test "every step that's written is read, however lines end and wherever comments are" (
+  lines: List<Line>,
+  last: Line,
+) {
+  text = lines.map(line => line.text() + line.end.text).join("")
+  expect parse(text + last.text()) == (lines + [last]).filter_map(line => line.step)
+  expect parse(text + "sharpen 5") fails InvalidLine {
+    number: lines.size + 1,
+    problem: :unknown_step,
+  }
 }
 
 test "a mistake is refused with its line number" {
