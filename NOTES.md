@@ -36,5 +36,6 @@
   end with spaces and comments.
 - A step's name may be in capitals, and its amount may end with `%`. A mistake in the recipe stops
   the run before anything is written.
+- A recipe's lines may end with LF, CR LF, CR, or any other of Unicode's line breaks.
 - The allowance has up to four decimal places, and rounds down to whole pixels.
 - The list is printed in order of name, once the whole batch is done.

@@ -18,11 +18,20 @@ fn parse_step(words: [Str]) -> Step {
   :tone(Tone.from_name(lower_name) else fail Problem.unknown_step, amount)
 }
 
+// An editor may show any of these as the end of a line. CR LF comes first, since it's just one.
+const line_ends: List<Text> = ["\r\n", "\r", "\u{b}", "\u{c}", "\u{85}", "\u{2028}", "\u{2029}"]
+
+fn with_line_feeds(text: Str) -> Text {
+  var plain: Text = text
+  for end in line_ends { plain = plain.replace(end, "\n") }
+  plain
+}
+
 pub fn parse(text: Str) -> List<Step> {
   var recipe = List<Step>()
 
-  // Some editors on Windows begin a file with a byte-order mark.
-  for index, line in text.trim_prefix("\u{feff}").lines() {
+  // `lines` drops the byte-order mark that some editors on Windows begin a file with.
+  for index, line in with_line_feeds(text).lines() {
     (content, _) = line.cut('#')
     if content.is_blank() { continue }
     step = parse_step(content.words().list()) catch problem {
