@@ -105,3 +105,8 @@ test "the start of a binary file shows where its header ends, once it has all of
       == if end < header.size { none } else { header.size }
   }
 }
+
+test "a text file's header keeps all of its last line" {
+  header = "P3\r\n1 1\r\n255{each("\r\n", " # by Ann\n", "# by Ann\n")}"
+  expect decode("{header}1 2 3\r\n".bytes).encode() == "{header}1 2 3\n".bytes
+}
