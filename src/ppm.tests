@@ -93,6 +93,19 @@ test "text gives its levels however they're spaced, and they survive being writt
   expect pixels_of(decode(file.bytes).encode()) == levels
 }
 
+type Gaps = List<Gap> where 1 <= it.size <= 3
+
+test "all that comes before a text file's first level is written back" (gaps: [Gaps; 4]) {
+  var header = "P3"
+  for index, word in ["1", "1", "255", ""] {
+    for gap in gaps[index] { header.add(gap.text()) }
+    header.add(word)
+  }
+
+  expect decode("{header}1 2 3".bytes).encode() == "{header}1 2 3\n".bytes
+  expect decode(header.bytes) fails Problem.cut_short
+}
+
 test "the start of a binary file shows where its header ends, once it has all of that" (
   gaps: [Gap; 3],
   pixel: [u8; 3],
