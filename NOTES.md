@@ -30,8 +30,11 @@
 - A picture that fails leaves any earlier version of it in OUT.
 - A picture whose size or modification time changes while it's being read is read again. A rewrite
   that keeps both isn't noticed.
-- A new picture keeps the original's form and header, comments included. The text form is written
-  one pixel to a line, without any comments that were among its pixels.
+- A new picture keeps the original's form and header, which is all that comes before its first
+  pixel, comments included. The text form is written one pixel to a line, without any comments that
+  were among its pixels.
+- A binary picture has exactly one space or line-end byte between its 255 and its pixels. One with
+  a comment or CR LF there is refused.
 - A file with anything after its last pixel, such as a second picture, is refused. The text form may
   end with spaces and comments.
 - A step's name may be in capitals, and its amount may end with `%`. A mistake in the recipe stops

@@ -76,6 +76,27 @@ fn read_text_levels(file: [u8], header_size: Size, count: Int) -> List<u8> {
   bytes
 }
 
+// Returns where the first level starts. `at` is just after the header's last number.
+fn header_end(file: [u8], form: Form, at: Size) -> Size {
+  require at <= file.size
+  claim if succeeds { at < result <= file.size }
+
+  next = file.get(at) else fail Problem.cut_short
+  match form {
+    :binary => {
+      // Exactly one space ends the header, since the first pixel may look like another.
+      if not spaces.has(next) { fail Problem.bad_header }
+      at + 1
+    }
+    :text => {
+      end = skip_blanks(file, at)
+      if end == at { fail Problem.bad_header }
+      if end == file.size { fail Problem.cut_short }
+      end
+    }
+  }
+}
+
 type Header { form: Form, size: Size, level_count: Int }
 
 // `file` may be just the file's start. If that holds the whole header, the answer is the same.
@@ -95,13 +116,12 @@ fn read_header(file: [u8]) -> Header {
   height = read_header_number(file, edit at)
   if read_header_number(file, edit at) != 255 { fail Problem.not_8_bit }
 
-  // Exactly one space ends the header, since the first pixel may look like another.
-  if not spaces.has(file.get(at) else fail Problem.cut_short) { fail Problem.bad_header }
+  size = header_end(file, form, at)
 
   // No file is long enough for a count that overflows.
   pixel_count = width.checked_mul(height) else fail Problem.cut_short
   level_count = pixel_count.checked_mul(3) else fail Problem.cut_short
-  Header { form, size: at + 1, level_count }
+  Header { form, size, level_count }
 }
 
 // Returns none unless a file of this size, which begins with `start`, is a sound binary picture.
