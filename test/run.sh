@@ -54,5 +54,16 @@ expect_text err 'adjust: wrote 2 of 3 pictures'
 cmp expected rest/binary.ppm
 expect_text rest/text.ppm '50 50 63'
 
+# So is a sound binary picture, whose burned pixels might need more room than any machine has.
+mkdir vast
+cp original vast/binary.ppm
+printf 'P6 1000000 1000000 255\n\360\360\360' > vast/huge.ppm
+dd if=/dev/null of=vast/huge.ppm bs=1 seek=3000000000023 2> /dev/null
+ulimit -f 100000  # If it isn't refused, it mustn't fill the disk.
+expect_exit 1 env STET_MEMORY=200M "$PROGRAM" look vast small --allow-white 50
+expect_text err 'adjust: vast/huge.ppm: the work ran out of memory'
+expect_text err 'adjust: wrote 1 of 2 pictures'
+cmp expected small/binary.ppm
+
 expect_exit 0 "$PROGRAM" --help
 expect_text out usage
