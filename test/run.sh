@@ -42,6 +42,12 @@ expect_exit 0 "$PROGRAM" look photos hard
 cmp expected hard/mug.ppm
 cmp original photos/mug.ppm
 
+# Pictures that each fit in memory are all written, though they don't fit side by side.
+mkdir crowd
+{ echo 'P3 2000 2000 255'; yes '100 100 100' | head -n 4000000; } > text
+for name in 1 2 3 4; do ln text "crowd/$name.ppm"; done
+expect_exit 0 env STET_MEMORY=200M "$PROGRAM" look crowd all
+
 # A picture that doesn't fit in memory is reported, and the others are still written. It's sparse.
 mkdir mixed
 cp original mixed/binary.ppm
