@@ -26,7 +26,8 @@
   file and names that start with a dot are passed over. A folder with no pictures is an error.
 - A picture that's a symbolic link, in PHOTOS or in OUT, is reported and not followed.
 - OUT is made if it's missing. It can't be the same folder as PHOTOS.
-- A text or damaged picture that doesn't fit in memory is reported like any other that fails.
+- A picture that runs out of memory is tried again by itself. If it still doesn't fit, it's reported
+  like any other that fails. Each time, the runtime prints some lines of its own on standard error.
 - A picture that fails leaves any earlier version of it in OUT.
 - A picture whose size or modification time changes while it's being read is read again. A rewrite
   that keeps both isn't noticed.

@@ -246,6 +246,14 @@ spec fn never_burns(recipe: [Step]) -> Bool {
 // A search goes over the suspects several times, so it waits until there are plenty to drop.
 fn most_suspects(allowed: Size) -> Int { allowed + allowed / 4 + block_bytes / 3 }
 
+fn suspects_bytes(allowed: Size) -> Int { 3 * most_suspects(allowed) + block_bytes }
+
+// The memory that a survey of this many pixels may need for its suspects.
+pub fn survey_bytes(allowance: Allowance, pixel_count: Size) -> Int {
+  allowed = allowed_pixels(allowance, pixel_count)
+  if allowed < pixel_count { suspects_bytes(allowed) } else { 0 }
+}
+
 pub fn Survey.new(recipe: [Step], allowance: Allowance, pixel_count: Size) -> Survey {
   claim result.recipe == recipe and result.allowed == allowed_pixels(allowance, pixel_count)
   claim result.pixel_count == pixel_count and result.seen.is_empty()
@@ -317,7 +325,7 @@ fn Survey.add_block(edit self, block: [u8]) {
   }
 
   // A list that grew by doubling would leave its earlier copies with the allocator.
-  if @suspects.is_empty() { @suspects.reserve(3 * most_suspects(@allowed) + block_bytes) }
+  if @suspects.is_empty() { @suspects.reserve(suspects_bytes(@allowed)) }
   new_suspects = white_at_ceiling.without(white_anyway)
   proof vector.marks_pick(new_suspects, block, pixel => is_burned(@recipe, @ceiling, pixel))
   spec earlier = pixels_of(@suspects)

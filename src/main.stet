@@ -6,6 +6,7 @@ import cli
 import cores
 import io
 import printf
+import runtime
 import system
 import tasks
 import ./highlights { Allowance, Easing }
@@ -109,8 +110,9 @@ fn outcome_of(easing: Easing?) -> Outcome {
   if easing is some(reduced) { :eased(reduced) } else { :adjusted }
 }
 
-// Returns none if the picture has to be read whole. That goes for one that changes meanwhile too,
-// since reading it whole tries again until it's steady.
+// Returns none if there's no room for the picture's survey just now, or if it has to be read whole.
+// That goes for one that changes meanwhile too, since reading it whole tries again until it's
+// steady.
 fn Batch.adjust_in_pieces(self, name: Str) -> Outcome? {
   claim never panics
   claim before Original.open(folder, path) { identical(folder, @photos) and path == name }
@@ -126,6 +128,11 @@ fn Batch.adjust_in_pieces(self, name: Str) -> Outcome? {
 
   {
     original = try Original.open(@photos, name)
+
+    // Running out of memory here would end the program. `tasks.isolated` would prevent that too,
+    // but it hands each read and write to another thread, and a batch takes half as long again.
+    survey_bytes = try Size.of(highlights.survey_bytes(@allowance, original.pixel_count()))
+    _room = try runtime.reserve(survey_bytes)
     some(outcome_of(original.adjust(@recipe, @allowance, @out, name).easing))
   } catch error {
     if error.reason is :changed { none } else { :failed(error.unquoted()) }
@@ -164,9 +171,16 @@ fn Batch.adjust_whole(self, name: Str) -> Outcome {
   }
 }
 
-// A picture that's too large for the memory fails by itself, and doesn't end the program.
-fn Batch.adjust_isolated(self, name: Str) -> Outcome {
-  tasks.isolated(() => @adjust_whole(name)) catch stop {
+// Running out of memory makes this fail, and doesn't end the program.
+fn Batch.adjust_isolated(self, name: Str) -> Outcome { tasks.isolated(() => @adjust_whole(name)) }
+
+// Returns none if memory ran out, which may be the doing of the pictures on the other cores.
+fn Batch.adjust_beside_others(self, name: Str) -> Outcome? {
+  some(@adjust_isolated(name)) catch tasks.StopReport(_) { none }
+}
+
+fn Batch.adjust_alone(self, name: Str) -> Outcome {
+  (@adjust_in_pieces(name) else @adjust_isolated(name)) catch stop {
     :failed("{@photos.name_of(name)}: {stop}")
   }
 }
@@ -202,11 +216,13 @@ fn Batch.adjust_all_in_pieces(self) -> List<Outcome?> {
   }
 }
 
-// Whole pictures take a lot of memory, so they come afterward, and only one to a core.
+// Whole pictures take a lot of memory, so they come afterward, and only one to a core. A picture
+// fails for want of memory only once it has had all of it.
 fn Batch.adjust_all(self) -> List<Outcome> {
-  outcomes = @adjust_all_in_pieces()
   indexes = List.filled_by(@names.size, index => index)
-  cores.map(indexes, index => outcomes[index] else @adjust_isolated(@names[index]))
+  first = @adjust_all_in_pieces()
+  second = cores.map(indexes, index => first[index] else @adjust_beside_others(@names[index]))
+  indexes.map(index => second[index] else @adjust_alone(@names[index]))
 }
 
 fn print_message(message: Str) { Log.line("adjust: {system.unquoted_line(message)}") }

@@ -41,7 +41,7 @@ pub fn Original.open(
   Original { file, when_opened, size, header_size, piece_bytes }
 }
 
-fn Original.pixel_count(self) -> Size { (@size - @header_size) / 3 }
+pub fn Original.pixel_count(self) -> Size { (@size - @header_size) / 3 }
 
 // A part of the file, and the pixels that start in it. The last of those may run a byte or two past
 // its end. These bytes are carried to the next piece, with any changes that were made to them.
