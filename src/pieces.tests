@@ -77,3 +77,37 @@ test "a file that's longer than any list is left to be read whole" {
   Disk.stat_file.answer_next(:ok(stat))
   expect Original.open(folder, "a.ppm") is none
 }
+
+// From one read on, the file has other bytes, but the same size and modification time. That's how
+// a write through a mapping looks, or one within a tick of the disk's clock.
+type QuietRewrite { later: List<u8>, reads_left: Int, last_read: List<u8> }
+
+QuietRewrite is Disk {
+  forward open, open_like, open_to_change, open_above, save_target, draft, draft_in_turn
+  forward draft_like, create_to_replace, publish, copy_range, read_at, write_at, sync
+  forward sync_yielding, resize, reserve, truncate_and_reopen, size, stat_file, lock, is_locked
+  forward sync_parent, unlink, keep_open, free_space, close, real_path
+
+  fn read_at_yielding(
+    edit self,
+    f: system.OpenFile,
+    at: Int,
+    edit into: [u8],
+  ) -> Disk.read_at_yielding {
+    :ok(count) = Disk.read_at(f, at, edit into) else panic("the fake disk doesn't fail")
+    if @reads_left <= 0 { into[..count].copy_from(@later[at..at + count]) }
+    @reads_left -= 1
+    @last_read[at..at + count].copy_from(into[..count])
+    :ok(count)
+  }
+}
+
+test "a picture that's quietly rewritten after its survey isn't saved" {
+  (dark, light) = (picture("", 40, 100), picture("", 40, 255))
+  original = open_as_original(dark, 4096) else panic("it wasn't read in pieces")
+  with Disk = QuietRewrite { later: light, reads_left: 1, last_read: dark } {
+    expect save_adjusted(original, look) fails io.Error { reason: :changed, .. }
+  }
+
+  expect io.list_names("out").is_empty()
+}
