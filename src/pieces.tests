@@ -111,3 +111,19 @@ test "a picture that's quietly rewritten after its survey isn't saved" {
 
   expect io.list_names("out").is_empty()
 }
+
+test "however it's quietly rewritten, a saved picture is right for the pixels it was made of" {
+  (earlier, later) = (picture("", 40, each(100, 230, 255)), picture("", 40, each(100, 230, 255)))
+  original = open_as_original(earlier, each(50, 4096)) else panic("it wasn't read in pieces")
+  reads_before = each(0..=6)
+  var rewrite = QuietRewrite { later, reads_left: reads_before, last_read: earlier }
+  easing = with Disk = edit rewrite { save_adjusted(original, look) } catch error {
+    expect error.reason is :changed and io.list_names("out").is_empty()
+    expect rewrite.last_read != earlier and reads_before > 0
+    return
+  }
+
+  var whole = ppm.decode(rewrite.last_read)
+  expect easing == highlights.adjust(look, 2, edit whole.pixels())
+  expect io.read("out/a.ppm") == whole.encode()
+}
