@@ -29,8 +29,9 @@
 - A picture that runs out of memory is tried again by itself. If it still doesn't fit, it's reported
   like any other that fails. Each time, the runtime prints some lines of its own on standard error.
 - A picture that fails leaves any earlier version of it in OUT.
-- A picture whose size or modification time changes while it's being read is read again. A rewrite
-  that keeps both isn't noticed.
+- A picture that's seen to change while it's being read is read again. A rewrite that keeps its size
+  and modification time may go unseen. The new picture can then mix old pixels with new, but it's
+  eased by the pixels that it was made of.
 - A new picture keeps the original's form and header, which is all that comes before its first
   pixel, comments included. The text form is written one pixel to a line, without any comments that
   were among its pixels.

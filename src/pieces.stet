@@ -5,6 +5,7 @@ must not panic
 
 part proofs/drafts
 
+import crc
 import io
 import ./highlights { Allowance, Easing, Survey }
 import ./merge { Pass, after_passes }
@@ -43,6 +44,9 @@ pub fn Original.open(
 
 pub fn Original.pixel_count(self) -> Size { (@size - @header_size) / 3 }
 
+// A file can change and keep its size and time, so this tells whether two readings of it agree.
+type Checksum = u32
+
 // A part of the file, and the pixels that start in it. The last of those may run a byte or two past
 // its end. These bytes are carried to the next piece, with any changes that were made to them.
 type Piece {
@@ -52,6 +56,7 @@ type Piece {
   pixels_start: Size = 0,
   pixels_end: Size = 0,
   read: ProofOnly<List<u8>> = proof_only([]),  // The file so far, as it was read.
+  checksum: Checksum = 0,                      // That of `read`.
 } where pixels_start <= pixels_end <= buffer.size
 
 fn Piece.pixels(self) -> edit [u8] { @buffer[@pixels_start..@pixels_end] }
@@ -102,6 +107,7 @@ fn Original.next_piece(self, edit piece: Piece) -> Bool {
 
   edit unread = piece.buffer[carried..piece.pixels_end]
   if @file.read_at(start + carried, edit unread) < unread.size { fail @file.error(:changed) }
+  piece.checksum = crc.crc32c(piece.checksum, piece.buffer[carried..piece.pixels_end])
   piece.read = proof_only(piece.read + piece.buffer[carried..piece.pixels_end])
   true
 }
@@ -174,7 +180,7 @@ spec fn Original.pixels_in(self, contents: [u8]) -> [Pixel] {
   pixels_of(contents[min(@header_size, contents.size)..])
 }
 
-fn Original.survey_all(self, edit survey: Survey) {
+fn Original.survey_all(self, edit survey: Survey) -> Checksum {
   proved require survey.seen.is_empty() and survey.pixel_count == @pixel_count()
   claim every contents: List<u8> {
     if succeeds and @holds(contents) { survey.seen == @pixels_in(contents) }
@@ -186,13 +192,14 @@ fn Original.survey_all(self, edit survey: Survey) {
     invariant survey.seen == @pixels_in(piece.read)
 
     spec previous = piece
-    if not @next_piece(edit piece) { return }
+    if not @next_piece(edit piece) { return piece.checksum }
     proof next_adds_pixels(self, previous, piece)
     survey.add(piece.pixels())
   }
 }
 
-fn Original.write_all(self, edit draft: Draft, add: fn([u8]) fails io.Error) {
+// Fails with :changed unless it reads the bytes that were surveyed.
+fn Original.write_all(self, edit draft: Draft, surveyed: Checksum, add: fn([u8]) fails io.Error) {
   proved require draft.bytes.is_empty()
   claim every contents: List<u8> {
     if succeeds and @holds(contents) {
@@ -205,10 +212,12 @@ fn Original.write_all(self, edit draft: Draft, add: fn([u8]) fails io.Error) {
     invariant @is_drafted(piece, draft) and @has_read_from_file(piece)
 
     spec previous = piece
-    if not @next_piece(edit piece) { return }
+    if not @next_piece(edit piece) { break }
     proof next_is_pending(self, previous, piece, draft)
     @write_piece(edit piece, edit draft, add)
   }
+
+  if piece.checksum != surveyed { fail @file.error(:changed) }
 }
 
 // Most pictures need no easing, so this writes one at full strength while it's being surveyed. If
@@ -218,7 +227,7 @@ fn Original.survey_and_write(
   edit survey: Survey,
   edit draft: Draft,
   add: fn([u8]) fails io.Error,
-) {
+) -> Checksum {
   proved require survey.seen.is_empty() and survey.pixel_count == @pixel_count()
   proved require draft.bytes.is_empty()
   claim every contents: List<u8> {
@@ -236,7 +245,7 @@ fn Original.survey_and_write(
     invariant survey.needs_easing() or @is_drafted(piece, draft)
 
     spec previous = piece
-    if not @next_piece(edit piece) { return }
+    if not @next_piece(edit piece) { return piece.checksum }
     proof next_adds_pixels(self, previous, piece)
 
     // While the draft goes on, it's right up to this piece's pixels.
@@ -285,15 +294,15 @@ pub fn Original.adjust(
     }
   }
 
-  var survey = Survey(recipe, allowance, @pixel_count())
+  var survey = Survey(recipe, allowance, @pixel_count()), surveyed: Checksum = 0
 
   // To read a small picture twice costs less than to make a file that may be dropped.
   if @size <= @piece_bytes {
-    @survey_all(edit survey)
+    surveyed = @survey_all(edit survey)
   } else {
     var first_draft = Draft(recipe, full_strength)
     out.save_with(name, add => {
-      @survey_and_write(edit survey, edit first_draft, add)
+      surveyed = @survey_and_write(edit survey, edit first_draft, add)
       if survey.needs_easing() { fail NeedsEasing {} }
     }) catch NeedsEasing(_) {}
 
@@ -305,7 +314,7 @@ pub fn Original.adjust(
 
   easing = survey.easing()
   var draft = Draft(recipe, easing?.strength else full_strength)
-  out.save_with(name, add => @write_all(edit draft, add))
+  out.save_with(name, add => @write_all(edit draft, surveyed, add))
   proof empty_recipe_copies_file(self, recipe, draft.strength, draft.bytes)
   Saved { easing, file: draft.bytes }
 }
