@@ -201,3 +201,11 @@ test "whatever fails, a draft that burns too much is never seen" with scenarios 
     check_all_or_nothing("look one out")
   })
 }
+
+test "the counts in the last line are written alike" with scenarios {
+  set_time_limit(120s)
+  with_shop(() => {
+    for number in 0..1000 { write_file("many/{number}.ppm", "P6 1 1 255 abc") }
+    expect run_command("empty many out").stderr == "adjust: wrote 1,000 of 1,000 pictures\n"
+  })
+}
