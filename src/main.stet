@@ -275,7 +275,7 @@ fn report(names: [Text], outcomes: [Outcome]) -> u8 {
   }
 
   written = outcomes.count(outcome => outcome is not :failed(_))
-  print_message("wrote {written} of {outcomes.size.with_noun("picture", "pictures")}")
+  print_message("wrote {written.with_commas()} of {outcomes.size.with_noun("picture", "pictures")}")
   if written == outcomes.size { 0 } else { some_failed_code }
 }
 
