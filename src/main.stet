@@ -55,6 +55,10 @@ const some_failed_code = 1
 const cannot_start_code = 2
 
 fn read_recipe(file: cli.File) -> List<Step> {
+  claim before io.read_text(path) { path == file.path() }
+  claim before recipe.parse(parsed) { last io.read_text returned parsed }
+  claim if succeeds { last recipe.parse returned steps and steps == result }
+
   text = io.read_text(file.path())
   recipe.parse(text) catch line {
     fail CannotStart { message: "{file.text()}, line {line.number}: {line.problem.message}" }
@@ -81,6 +85,11 @@ fn prepare(options: Options) -> Batch {
   }
 
   claim if succeeds { result.allowance == options.allowance }
+  claim if succeeds {
+    last read_recipe(file) returned steps
+      and identical(file, options.recipe)
+      and steps == result.recipe
+  }
 
   recipe_steps = read_recipe(options.recipe)
   photos = io.Folder.open_to_read(options.photos.path())
@@ -280,6 +289,22 @@ fn report(names: [Text], outcomes: [Outcome]) -> u8 {
 }
 
 fn main() -> u8 {
+  // The batch that was asked for is the one that's run, and its outcomes are the ones reported.
+  claim before prepare(given) {
+    last cli.read<Options> returned asked and identical(given, asked)
+  }
+
+  claim before Batch.adjust_all(run) {
+    any prepare returned prepared { identical(run, prepared) }
+  }
+
+  claim before report(names, outcomes) {
+    any Batch.adjust_all(run) returned results { names == run.names and outcomes == results }
+  }
+
+  claim every report returned code { result == code }
+  claim after Batch.adjust_all returned _ { report called }
+
   options = cli.read<Options>("adjust") catch e { return cli.report(e) }
   batch = prepare(options) catch e {
     match e {

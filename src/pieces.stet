@@ -34,6 +34,15 @@ pub fn Original.open(
   name: Str,
   piece_bytes: Size = default_piece_bytes,
 ) -> Original? {
+  // It's the file that was named, and its pixels start where the parser said.
+  claim before io.Folder.open(source, path) { identical(source, folder) and path == name }
+  claim if succeeds and result is some(original) {
+    (any io.Folder.open returned opened { identical(opened, original.file) })
+      and any ppm.binary_header_size(_, file_size) returned parsed {
+        file_size == original.size and parsed == original.header_size
+      }
+  }
+
   file = folder.open(name)
   when_opened = file.stat()
   size = try Size.of(when_opened.size)
