@@ -38,7 +38,8 @@ def tone_table(name, amount, strength, channel):
 @lru_cache(maxsize=None)
 def blend_table(amount):
     share = Fraction(nearest(Fraction(amount * 256, 100)), 256)
-    return [bytes(nearest(level + (gray - level) * share) for gray in LEVELS) for level in LEVELS]
+    moves = {distance: nearest(distance * share) for distance in range(-255, 256)}
+    return [bytes(level + moves[gray - level] for gray in LEVELS) for level in LEVELS]
 
 
 def mute(planes, amount):
@@ -66,7 +67,9 @@ def model(recipe, strength, pixels):
 def run(recipe, photos, *options):
     Path("recipe").write_text("".join(f"{name} {amount}\n" for name, amount in recipe))
     command = [os.environ["PROGRAM"], "recipe", photos, "out", *options]
-    return subprocess.run(command, check=True, stdout=subprocess.PIPE, text=True).stdout
+    done = subprocess.run(command, capture_output=True, text=True)
+    assert done.returncode == 0, done.stderr
+    return done.stdout
 
 
 def every_color_matches_the_model():
@@ -84,6 +87,19 @@ def every_color_matches_the_model():
     for recipe in [], before_muting + [("mute", 35)] + after_muting:
         assert run(recipe, "colors", "--allow-white", "100") == ""
         assert Path("out/all.ppm").read_bytes() == header + model(recipe, 100, pixels), recipe
+
+
+def every_amount_of_every_step_matches_the_model():
+    header = b"P6\n256 4\n255\n"
+    pixels = interleave([bytes(LEVELS)] * 3) + random.Random(1).randbytes(3 * 256 * 3)
+    os.mkdir("levels")
+    Path("levels/all.ppm").write_bytes(header + pixels)
+
+    for name in "brighten", "darken", "warm", "cool", "contrast", "soften", "mute":
+        for amount in range(101):
+            recipe = [(name, amount)]
+            assert run(recipe, "levels", "--allow-white", "100") == ""
+            assert Path("out/all.ppm").read_bytes() == header + model(recipe, 100, pixels), recipe
 
 
 def hundreds_of_pictures_are_each_eased_by_their_own_need():
@@ -163,5 +179,6 @@ def the_largest_photos_are_eased_as_the_model_says():
 
 
 every_color_matches_the_model()
+every_amount_of_every_step_matches_the_model()
 hundreds_of_pictures_are_each_eased_by_their_own_need()
 the_largest_photos_are_eased_as_the_model_says()
