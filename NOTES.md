@@ -10,6 +10,18 @@
   its binary or its text form.
 - **How much is allowed if the owner doesn't say?** We chose 0.5% of each picture's pixels.
 
+- **Should a backdrop that's nearly white count?** It does. One at level 254 burns at once, so its
+  picture gets almost no brightening. The alternative is to pass over pixels above some level.
+- **Should a text picture have to end with a space or a line end?** It needn't, as files written by
+  hand often don't. So one that's cut off inside its very last number is accepted, with that one
+  level wrong.
+- **Should Ctrl-C tidy up and print the list so far?** It doesn't. The pictures that were finished
+  stay in OUT unlisted, beside a hidden `.saving~` file for each one that was under way. Running the
+  batch again gives the whole list, and usually removes those files.
+- **Should the list spell out a name that isn't printable?** A control character, or a byte that
+  isn't UTF-8, is shown as U+FFFD, so two such names can look alike there. The alternative is
+  escapes, such as `\xe9`.
+
 ## Rules that must always hold
 1. An empty recipe gives me every pixel back unchanged.
 2. The fast version gives exactly the picture that I'd get by running each step on each pixel in
@@ -28,7 +40,10 @@
 - OUT is made if it's missing. It can't be the same folder as PHOTOS.
 - A picture that runs out of memory is tried again by itself. If it still doesn't fit, it's reported
   like any other that fails. Each time, the runtime prints some lines of its own on standard error.
-- A picture that fails leaves any earlier version of it in OUT.
+- A picture that fails leaves any earlier version of it in OUT. But if the disk fails at the save's
+  last sync, the new picture is there whole. It's still reported as failed, and isn't listed.
+- A new picture gets the system's usual permissions, or those of the file that it replaces, and not
+  the original's.
 - A picture that's seen to change while it's being read is read again. A rewrite that keeps its size
   and modification time may go unseen. The new picture can then mix old pixels with new, but it's
   eased by the pixels that it was made of.
