@@ -1,37 +1,22 @@
 # Notes
 
 ## Open questions
-- **Which white pixels count against the owner's allowance?** Product photos often have a white
-  backdrop already, which would use up any allowance. So a pixel counts only if brightening is to
-  blame: it ends up pure white (255, 255, 255), and wouldn't with the brighten steps left out.
-- **Does one clipped channel count as burning out?** The spec says "pure white", so it doesn't. A
-  strong red can lose detail without any easing.
-- **What's a "plain pixel grid"?** We take it to be a PPM file with 8 bits to a channel, in either
-  its binary or its text form.
-- **How much is allowed if the owner doesn't say?** We chose 0.5% of each picture's pixels.
-
-- **Should a backdrop that's nearly white count?** It does. One at level 254 burns at once, so its
-  picture gets almost no brightening. The alternative is to pass over pixels above some level.
-- **Should a text picture have to end with a space or a line end?** It needn't, as files written by
-  hand often don't. So one that's cut off inside its very last number is accepted, with that one
-  level wrong.
-- **Should Ctrl-C tidy up and print the list so far?** It doesn't. The pictures that were finished
-  stay in OUT unlisted, beside a hidden `.saving~` file for each one that was under way. Running the
-  batch again gives the whole list, and usually removes those files.
-- **Should the list spell out a name that isn't printable?** A control character, or a byte that
-  isn't UTF-8, is shown as U+FFFD, so two such names can look alike there. The alternative is
-  escapes, such as `\xe9`.
+None.
 
 ## Rules that must always hold
-1. An empty recipe gives me every pixel back unchanged.
-2. The fast version gives exactly the picture that I'd get by running each step on each pixel in
-   turn. Neither merging nor SIMD changes a single value.
-3. Brightening never pushes more of a picture to pure white than I allow.
+1. An empty recipe gives me every pixel back unchanged. One with a `backdrop` line isn't empty.
+2. Every backdrop pixel comes out pure white. Every other pixel is exactly what I'd get by running
+   each step on it in turn, at the strength reported. Neither merging nor SIMD changes a single
+   value.
+3. Brightening never burns more of the product than I allow. Backdrop pixels never count as burned.
 4. Brightening is reduced only when it would break that limit, and no further than it has to be.
    Every picture whose brightening was reduced is listed, and no other.
 5. My white backdrop stays white.
 6. My originals are never changed, and I never get a half-written picture.
 7. A picture that can't be adjusted is reported, and doesn't stop the others.
+8. Without `everywhere`, a highlight that the product encloses is never taken for backdrop.
+9. A recipe with no `backdrop` line finds no backdrop and warns of none. The whole picture is then
+   the product, so paper that's nearly white counts against the allowance.
 
 ## Other rules that a user would notice
 - Only files directly in PHOTOS are read, and `.ppm` may be in capitals. Subfolders, other kinds of
@@ -59,3 +44,20 @@
 - A recipe's lines may end with LF, CR LF, CR, or any other of Unicode's line breaks.
 - The allowance has up to four decimal places, and rounds down to whole pixels.
 - The list is printed in order of name, once the whole batch is done.
+- A pixel counts against the allowance only if brightening is to blame: it ends up pure white, and
+  wouldn't with the brighten steps left out. One or two clipped channels don't count, so a strong
+  red can lose detail without any easing.
+- A text picture needn't end with a space or a line end. So one that's cut off inside its very last
+  number is accepted, with that one level wrong.
+- Ctrl-C doesn't tidy up or print the list so far. The pictures that were finished stay in OUT
+  unlisted, beside a hidden `.saving~` file for each one that was under way. Running the batch again
+  gives the whole list, and usually removes those files.
+- The list shows a control character in a name, or a byte that isn't UTF-8, as U+FFFD. So two such
+  names can look alike there.
+- A recipe may have one line `backdrop LEVEL` or `backdrop LEVEL everywhere`, in any place and in
+  capitals or not. LEVEL is a whole number from 1 to 255, without `%`.
+- The backdrop is found in the original. It's the pixels with no channel below LEVEL that are joined
+  to the picture's edge through others like them, never diagonally. With `everywhere`, they needn't
+  be joined.
+- A picture with no backdrop, or one of 95% or more, is written and named on standard error. One
+  that's all backdrop fails. A picture that fails is named only for its failure.
