@@ -7,9 +7,10 @@ pub type Form = binary | text
 // pixels are never copied.
 pub type Picture {
   pub readonly form: Form,
+  pub readonly width: Int,
   bytes: List<u8>,  // The header, and then the pixels.
   header_size: Size,
-} where header_size <= bytes.size
+} where width > 0 and header_size <= bytes.size
 
 pub table Problem | message: Str {
   not_ppm         | "it isn't a PPM picture (P6 or P3)"
@@ -52,6 +53,7 @@ fn read_number(file: [u8], edit at: Size) -> Int? {
 fn read_header_number(file: [u8], edit at: Size) -> Int {
   require at <= file.size
   claim at <= file.size
+  claim if succeeds { result > 0 }
 
   number = read_number(file, edit at) else fail Problem.bad_header
   if number == 0 { fail Problem.bad_header }
@@ -97,11 +99,11 @@ fn header_end(file: [u8], form: Form, at: Size) -> Size {
   }
 }
 
-type Header { form: Form, size: Size, level_count: Int }
+type Header { form: Form, size: Size, width: Int, level_count: Int }
 
 // `file` may be just the file's start. If that holds the whole header, the answer is the same.
 fn read_header(file: [u8]) -> Header {
-  claim if succeeds { 1 <= result.size <= file.size }
+  claim if succeeds { 1 <= result.size <= file.size and result.width > 0 }
 
   form: Form = if file.starts_with("P6") {
     :binary
@@ -121,7 +123,7 @@ fn read_header(file: [u8]) -> Header {
   // No file is long enough for a count that overflows.
   pixel_count = width.checked_mul(height) else fail Problem.cut_short
   level_count = pixel_count.checked_mul(3) else fail Problem.cut_short
-  Header { form, size, level_count }
+  Header { form, size, width, level_count }
 }
 
 // Returns none unless a file of this size, which begins with `start`, is a sound binary picture.
@@ -140,14 +142,19 @@ pub fn decode(take file: List<u8>) -> Picture {
 
   claim if succeeds and result.form is :binary { result.file_with(result.pixels()) == file }
 
-  Header { form, size: header_size, level_count } = read_header(file)
+  Header { form, size: header_size, width, level_count } = read_header(file)
   match form {
     :binary => {
       if file.size - header_size < level_count { fail Problem.cut_short }
       if file.size - header_size > level_count { fail Problem.extra_data }
-      Picture { form, bytes: file, header_size }
+      Picture { form, width, bytes: file, header_size }
     }
-    :text => Picture { form, bytes: read_text_levels(file, header_size, level_count), header_size }
+    :text => Picture {
+      form,
+      width,
+      bytes: read_text_levels(file, header_size, level_count),
+      header_size,
+    }
   }
 }
 

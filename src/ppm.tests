@@ -8,6 +8,11 @@ test "both forms give the same pixels" {
   expect pixels_of("P3\n2 1\n255\n97 98 99 # first\n100\t101 102") == "abcdef".bytes
 }
 
+test "a picture knows its width" {
+  expect decode("P6 2 1 255 abcdef".bytes).width == 2
+  expect decode("P3 1 2 255 1 2 3 4 5 6".bytes).width == 1
+}
+
 test "a header may have comments, and a pixel may look like a space or a comment" {
   expect pixels_of("P6# by hand\r1 # wide\n1\n255\n\n# ") == "\n# ".bytes
 }
