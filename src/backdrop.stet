@@ -1,6 +1,8 @@
-// Finds a picture's backdrop, and makes it pure white.
+// Makes a picture's backdrop pure white, and adjusts the rest, which is the product.
 import ./flood
+import ./highlights { Allowance, Easing }
 import ./stencil
+import ./steps { Step }
 
 pub type Level = Int where 1 <= it <= 255
 
@@ -9,11 +11,37 @@ pub type Level = Int where 1 <= it <= 255
 pub data Backdrop { level: Level, is_everywhere: Bool = false }
 
 // Returns how many pixels the backdrop has.
-pub fn Backdrop.whiten(self, width: Size, edit pixels: [u8]) -> Size {
+fn Backdrop.whiten(self, width: Size, edit pixels: [u8]) -> Size {
   require pixels.size % 3 == 0, 0 < width <= pixels.size / 3
 
   light = stencil.of_light(pixels, u8(@level))
   found = if @is_everywhere { light } else { flood.from_edge(light, width, pixels.size / 3) }
   stencil.whiten(found, edit pixels)
   stencil.count(found)
+}
+
+pub data NoProduct {}
+
+// Every step leaves pure white as it is, and white that isn't brightening's doing is never burned.
+// So once the backdrop is white, the whole picture can be adjusted as usual.
+pub fn Backdrop.adjust(
+  self,
+  recipe: [Step],
+  allowance: Allowance,
+  width: Size,
+  edit pixels: [u8],
+) -> Easing? {
+  require pixels.size % 3 == 0, 0 < width <= pixels.size / 3
+
+  pixel_count = pixels.size / 3
+  product_count = pixel_count - @whiten(width, edit pixels)
+  if product_count == 0 { fail NoProduct {} }
+
+  // A survey only knows that it has nothing to look for if it's allowed every pixel.
+  allowed = highlights.allowed_pixels(allowance, product_count)
+  highlights.adjust_within(
+    recipe,
+    if allowance == 100 { pixel_count } else { allowed },
+    edit pixels,
+  )
 }

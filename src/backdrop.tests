@@ -106,3 +106,76 @@ test "so does a maze, however its rows fall across the words" {
   width = each(2, 3, 7, 31, 63, 64, 65, 127, 128, 129)
   expect_model_answer(paper, width, 40, speckle(235, width * 40, each(2, 40), 1))
 }
+
+fn grays(levels: [u8]) -> List<u8> { levels.flat_map(level => List.filled(3, level)) }
+
+const brighten_25: List<Step> = [:tone(:brighten, 25)]
+
+test "the allowance is a share of the product, and the backdrop uses none of it" {
+  var pixels = grays([240, 240, 240, 240, 100, 100, 220, 230])
+  expect paper.adjust(brighten_25, 25, 8, edit pixels)
+    == Easing { strength: 62, burned_in_full: 2, allowed: 1 }
+  expect pixels == grays([255, 255, 255, 255, 116, 116, 254, 255])
+}
+
+test "all of the product may burn if easing is off" {
+  var pixels = grays([240, 220, 230])
+  expect paper.adjust(brighten_25, 100, 3, edit pixels) is none
+  expect pixels == grays([255, 255, 255])
+}
+
+test "a picture needs some product" {
+  var pixels = grays([240, 255])
+  expect paper.adjust(brighten_25, 100, 2, edit pixels) fails NoProduct {}
+}
+
+type FewSteps = List<Step> where it.size <= 2
+type Side = Int where 1 <= it <= 9
+
+// The model runs the steps on just the product, at every strength from the top down.
+test "any recipe leaves the backdrop white, and is eased as the model says for the product" (
+  before: FewSteps,
+  amount: steps.Percent,
+  after: FewSteps,
+  percent: steps.Percent,
+  is_everywhere: Bool,
+  width: Side,
+  height: Side,
+  seed: u64,
+) {
+  recipe = before + [Step.tone(:brighten, amount)] + after
+  backdrop = Backdrop { level: 190, is_everywhere }
+  var rng = random.new(seed)
+  original = List.filled_by(3 * width * height, _ => u8(175 + rng.below(81)))
+  found = model_backdrop(backdrop, width, height, original)
+  product = List
+    .filled_by(width * height, index => index)
+    .filter(index => not found.has((index % width, index / width)))
+
+  var pixels = copy original
+  easing = backdrop.adjust(recipe, Allowance.units(percent * 10_000), width, edit pixels) catch _ {
+    expect product.is_empty()
+    return
+  }
+
+  allowed = product.size * percent / 100
+  burned = List.filled_by(101, strength => product.count(index => {
+    pixel = steps.pixel_at(original, index)
+    steps.adjust_pixel(recipe, strength, pixel) == steps.white
+      and steps.adjust_pixel(recipe, 0, pixel) != steps.white
+  }))
+
+  strength = burned.find_last_where(count => count <= allowed) else panic("0% burns nothing")
+  expect not product.is_empty()
+  expect easing
+    == if strength == 100 {
+      none
+    } else {
+      Easing { strength, burned_in_full: burned[100], allowed }
+    }
+
+  for index in 0..width * height {
+    adjusted = steps.adjust_pixel(recipe, strength, steps.pixel_at(original, index))
+    expect steps.pixel_at(pixels, index) == if product.has(index) { adjusted } else { steps.white }
+  }
+}

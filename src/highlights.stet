@@ -254,13 +254,12 @@ pub fn survey_bytes(allowance: Allowance, pixel_count: Size) -> Int {
   if allowed < pixel_count { suspects_bytes(allowed) } else { 0 }
 }
 
-pub fn Survey.new(recipe: [Step], allowance: Allowance, pixel_count: Size) -> Survey {
-  claim result.recipe == recipe and result.allowed == allowed_pixels(allowance, pixel_count)
+pub fn Survey.new(recipe: [Step], allowed: Size, pixel_count: Size) -> Survey {
+  claim result.recipe == recipe and result.allowed == allowed
   claim result.pixel_count == pixel_count and result.seen.is_empty()
   claim not result.needs_easing()
   claim if recipe.is_empty() { not result.may_need_easing }
 
-  allowed = allowed_pixels(allowance, pixel_count)
   (unbrightened, full) = (Look(recipe, 0), Look(recipe, full_strength))
   may_need_easing = allowed < pixel_count and full != unbrightened
   Survey {
@@ -427,7 +426,20 @@ pub fn adjust(recipe: [Step], allowance: Allowance, edit pixels: [u8]) -> Easing
     easing.strength < full_strength and easing.burned_in_full > easing.allowed
   }
 
-  var survey = Survey(recipe, allowance, pixels.size / 3)
+  adjust_within(recipe, allowed_pixels(allowance, pixels.size / 3), edit pixels)
+}
+
+// The same, given how many pixels may be burned.
+pub fn adjust_within(recipe: [Step], allowed: Size, edit pixels: [u8]) -> Easing? {
+  require pixels.size % 3 == 0
+  claim is_easing_for(recipe, allowed, pixels_of(old pixels), result)
+  claim steps.is_adjusted(recipe, result?.strength else full_strength, old pixels, pixels)
+  claim if recipe.is_empty() { pixels == old pixels and result is none }
+  claim if result is some(easing) {
+    easing.strength < full_strength and easing.burned_in_full > easing.allowed
+  }
+
+  var survey = Survey(recipe, allowed, pixels.size / 3)
   survey.add(pixels)
   easing = survey.easing()
   vector.adjust_pixels(recipe, easing?.strength else full_strength, edit pixels)

@@ -133,13 +133,13 @@ test "the answer doesn't depend on where the pieces are cut" (
 ) {
   pixels = grainy_ramp(4000, 190, 255)
   allowance = Allowance.units(percent * 10_000)
-  var survey = Survey(twice_brightened, allowance, 4000)
+  var survey = Survey(twice_brightened, allowed_pixels(allowance, 4000), 4000)
   for piece in pixels.chunks(3 * (100 + piece_pixels % 4000)) { survey.add(piece) }
   expect survey.easing() == easing_of(twice_brightened, allowance, pixels)
 }
 
 test "a survey keeps few of the pixels that full brightening burns" {
-  var survey = Survey(twice_brightened, 1, 30_000)
+  var survey = Survey(twice_brightened, 300, 30_000)
   for block in grainy_ramp(30_000, 200, 250).chunks(block_bytes) {
     survey.add(block)
     expect survey.suspects.size / 3 <= 375 + 512

@@ -303,7 +303,8 @@ pub fn Original.adjust(
     }
   }
 
-  var survey = Survey(recipe, allowance, @pixel_count()), surveyed: Checksum = 0
+  allowed = highlights.allowed_pixels(allowance, @pixel_count())
+  var survey = Survey(recipe, allowed, @pixel_count()), surveyed: Checksum = 0
 
   // To read a small picture twice costs less than to make a file that may be dropped.
   if @size <= @piece_bytes {
