@@ -9,11 +9,11 @@ import printf
 import runtime
 import system
 import tasks
+import ./backdrop { NoProduct }
 import ./highlights { Allowance, Easing }
 import ./pieces { Original }
 import ./ppm
-import ./recipe
-import ./steps { Step }
+import ./recipe { Recipe }
 import ./whole
 
 // Pictures are only ever saved whole, and only once the two folders are known to differ.
@@ -32,7 +32,7 @@ data Options {
   recipe: cli.File,            // a text file with one step to a line, such as "brighten 20"
   photos: cli.File,            // the folder of originals, which are never changed
   out: cli.File,               // the folder for the new pictures, which is made if it's missing
-  allowance: Allowance = 0.5,  // how much of a picture brightening may push to pure white
+  allowance: Allowance = 0.5,  // how much of a product brightening may push to pure white
 }
 
 Options is cli.Cli {
@@ -41,7 +41,7 @@ Options is cli.Cli {
 
 // Everything that's settled before the first picture is touched.
 type Batch {
-  recipe: List<Step>,
+  recipe: Recipe,
   allowance: Allowance,
   photos: io.Folder,
   out: io.Folder,
@@ -54,10 +54,10 @@ type Outcome = adjusted | eased(Easing) | failed(message: Text)
 const some_failed_code = 1
 const cannot_start_code = 2
 
-fn read_recipe(file: cli.File) -> List<Step> {
+fn read_recipe(file: cli.File) -> Recipe {
   claim before io.read_text(path) { path == file.path() }
   claim before recipe.parse(parsed) { last io.read_text returned parsed }
-  claim if succeeds { last recipe.parse returned steps and steps == result }
+  claim if succeeds { last recipe.parse returned answer and answer == result }
 
   text = io.read_text(file.path())
   recipe.parse(text) catch line {
@@ -86,12 +86,12 @@ fn prepare(options: Options) -> Batch {
 
   claim if succeeds { result.allowance == options.allowance }
   claim if succeeds {
-    last read_recipe(file) returned steps
+    last read_recipe(file) returned answer
       and identical(file, options.recipe)
-      and steps == result.recipe
+      and answer == result.recipe
   }
 
-  recipe_steps = read_recipe(options.recipe)
+  parsed = read_recipe(options.recipe)
   photos = io.Folder.open_to_read(options.photos.path())
   names = photos.list_names().filter(name => is_picture_name(name))
   if names.is_empty() {
@@ -104,7 +104,7 @@ fn prepare(options: Options) -> Batch {
     fail CannotStart { message: "PHOTOS and OUT are one folder, so the originals would be lost" }
   }
 
-  Batch { recipe: recipe_steps, allowance: options.allowance, photos, out, names }
+  Batch { recipe: parsed, allowance: options.allowance, photos, out, names }
 }
 
 spec fn Outcome.tells(self, easing: Easing?) -> Bool {
@@ -121,12 +121,15 @@ fn outcome_of(easing: Easing?) -> Outcome {
 
 // Returns none if there's no room for the picture's survey just now, or if it has to be read whole.
 // That goes for one that changes meanwhile too, since reading it whole tries again until it's
-// steady.
+// steady. And if there's a backdrop line, any pixel may turn out to depend on the last row.
 fn Batch.adjust_in_pieces(self, name: Str) -> Outcome? {
   claim never panics
   claim before Original.open(folder, path) { identical(folder, @photos) and path == name }
   claim before Original.adjust(_, steps, allowance, folder, path) {
-    steps == @recipe and allowance == @allowance and identical(folder, @out) and path == name
+    Recipe { steps } == @recipe
+      and allowance == @allowance
+      and identical(folder, @out)
+      and path == name
   }
 
   claim every Original.adjust returned saved {
@@ -135,6 +138,8 @@ fn Batch.adjust_in_pieces(self, name: Str) -> Outcome? {
 
   claim result is none | some(:failed(_)) or Original.adjust returned _
 
+  if @recipe.backdrop is not none { return none }
+
   {
     original = try Original.open(@photos, name)
 
@@ -142,7 +147,7 @@ fn Batch.adjust_in_pieces(self, name: Str) -> Outcome? {
     // but it hands each read and write to another thread, and a batch takes half as long again.
     survey_bytes = try Size.of(highlights.survey_bytes(@allowance, original.pixel_count()))
     _room = try runtime.reserve(survey_bytes)
-    some(outcome_of(original.adjust(@recipe, @allowance, @out, name).easing))
+    some(outcome_of(original.adjust(@recipe.steps, @allowance, @out, name).easing))
   } catch error {
     if error.reason is :changed { none } else { :failed(error.unquoted()) }
   }
@@ -151,8 +156,8 @@ fn Batch.adjust_in_pieces(self, name: Str) -> Outcome? {
 fn Batch.adjust_whole(self, name: Str) -> Outcome {
   claim never panics
   claim before io.Folder.read(folder, path) { identical(folder, @photos) and path == name }
-  claim before whole.adjust(steps, allowance, original) {
-    steps == @recipe and allowance == @allowance and last io.Folder.read returned original
+  claim before whole.adjust(given, allowance, original) {
+    given == @recipe and allowance == @allowance and last io.Folder.read returned original
   }
 
   claim before io.Folder.save(folder, path, bytes) {
@@ -176,6 +181,7 @@ fn Batch.adjust_whole(self, name: Str) -> Outcome {
     match e {
       io.Error(error) => :failed(error.unquoted())
       ppm.Problem(problem) => :failed("{@photos.name_of(name)}: {problem.message}")
+      NoProduct(_) => :failed("{@photos.name_of(name)}: the whole picture is backdrop")
     }
   }
 }

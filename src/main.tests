@@ -160,7 +160,7 @@ test "a picture that changes once it's opened is read again, and listed by what 
   _ = tasks.sleep(1s)
   io.open_to_write("in/plate.ppm").write_at(11, [240, 240, 240])
   batch = Batch {
-    recipe: [:tone(:brighten, 25)],
+    recipe: Recipe { steps: [:tone(:brighten, 25)] },
     allowance: 0,
     photos: io.Folder.open_to_read("in"),
     out: io.Folder.open_or_create("out"),
@@ -207,5 +207,138 @@ test "the counts in the last line are written alike" with scenarios {
   with_shop(() => {
     for number in 0..1000 { write_file("many/{number}.ppm", "P6 1 1 255 abc") }
     expect run_command("empty many out").stderr == "adjust: wrote 1,000 of 1,000 pictures\n"
+  })
+}
+
+// A text picture with a letter for each pixel. A dot is nearly white paper, and # is blue.
+fn drawn(rows: [Str]) -> Text {
+  var file = "P3\n{rows[0].size} {rows.size}\n255\n"
+  for mark in rows.join("").bytes {
+    file.add(match mark {
+      '.' => "240 240 240\n"
+      '#' => "50 70 130\n"
+      'W' => "255 255 255\n"
+      'B' => "63 88 163\n"  // Blue, after `brighten 25`.
+      'g' => "250 250 250\n"
+      'y' => "250 250 234\n"
+      'l' => "235 235 235\n"
+      'a' => "228 226 222\n"
+      'b' => "215 215 215\n"
+      'c' => "170 170 170\n"
+      else => panic("no such color")
+    })
+  }
+
+  file
+}
+
+fn with_studio(recipe_text: Str, pictures: [(Str, Text)], scene: fn()) {
+  with_shop(() => {
+    write_file("look", recipe_text)
+    for (name, file) in pictures { write_file("photos/{name}.ppm", file) }
+    scene()
+  })
+}
+
+test "the backdrop turns white, and the allowance is a share of the product" with scenarios {
+  box = drawn([".....", ".###.", ".###.", ".###.", "....."])
+  dish = drawn([".....", ".aab.", ".bbb.", ".ccc.", "....."])
+  with_studio("backdrop 235\nbrighten 25\n", [("box", box), ("plate", dish)], () => {
+    expect run_command("look photos out --allow-white 25") == CommandResult {
+      stdout: "plate.ppm: brightening reduced to 73% (burned pixels: 6 at 100%, 2 allowed)\n",
+      stderr: "adjust: wrote 2 of 2 pictures\n",
+    }
+
+    expect read_file("out/box.ppm") == drawn(["WWWWW", "WBBBW", "WBBBW", "WBBBW", "WWWWW"])
+  })
+}
+
+fn pictures_with_highlights() -> List<(Str, Text)> {
+  [
+    ("glint", drawn([".##..", "#g#..", "###..", "....."])),
+    ("levels", drawn(["#l#y#", "#l#.#", "#####"])),
+    ("pocket", drawn(["#####", "#...#", "#.#.#", "#.###", "#...#", "###.#"])),
+  ]
+}
+
+test "highlights that the product encloses are protected" with scenarios {
+  with_studio("brighten 25\nBACKDROP 235  # paper\n", pictures_with_highlights(), () => {
+    expect run_command("look photos out") == CommandResult {
+      stdout: "glint.ppm: brightening reduced to 7% (burned pixels: 1 at 100%, 0 allowed)\n"
+        + "levels.ppm: brightening reduced to 24% (burned pixels: 2 at 100%, 0 allowed)\n",
+      stderr: "adjust: wrote 3 of 3 pictures\n",
+    }
+  })
+}
+
+test "with everywhere, they're backdrop if they're light" with scenarios {
+  with_studio("backdrop 235 everywhere\nbrighten 25\n", pictures_with_highlights(), () => {
+    expect run_command("look photos out") == CommandResult {
+      stdout: "levels.ppm: brightening reduced to 35% (burned pixels: 1 at 100%, 0 allowed)\n",
+      stderr: "adjust: wrote 3 of 3 pictures\n",
+    }
+  })
+}
+
+test "a recipe with no steps still whitens the backdrop, and only that" with scenarios {
+  with_studio(
+    "backdrop 235\n",
+    [("mug", drawn([".....", ".###.", ".#.#.", ".###.", "....."]))],
+    () => {
+      expect run_command("look photos out")
+        == CommandResult { stderr: "adjust: wrote 1 of 1 picture\n" }
+      expect read_file("out/mug.ppm") == drawn(["WWWWW", "W###W", "W#.#W", "W###W", "WWWWW"])
+
+      write_file("probe", "brighten 25\n")
+      expect run_command("probe out again") == CommandResult {
+        stdout: "mug.ppm: brightening reduced to 24% (burned pixels: 1 at 100%, 0 allowed)\n",
+        stderr: "adjust: wrote 1 of 1 picture\n",
+      }
+    },
+  )
+}
+
+fn as_binary(text_file: Str) -> List<u8> {
+  picture = ppm.decode(text_file.bytes) catch _ { panic("it isn't a picture") }
+  concat(["P6 {picture.width} {picture.pixels().size / 3 / picture.width} 255 ", picture.pixels()])
+}
+
+test "binary and text pictures get the same pixels" with scenarios {
+  with_studio(
+    "backdrop 235{each("", " everywhere")}\nbrighten 25",
+    pictures_with_highlights(),
+    () => {
+      for (name, file) in pictures_with_highlights() {
+        write_file("binary/{name}.ppm", as_binary(file))
+      }
+
+      expect run_command("look photos out") == run_command("look binary again")
+      for (name, _) in pictures_with_highlights() {
+        expect read_file_bytes("again/{name}.ppm") == as_binary(read_file("out/{name}.ppm") else "")
+      }
+    },
+  )
+}
+
+test "a picture that's all backdrop fails, and leaves its earlier version" with scenarios {
+  pictures: List<(Str, Text)> = [("blank", drawn(["..", ".."])), ("box", drawn([".#."]))]
+  with_studio("backdrop 235\nbrighten 25\n", pictures, () => {
+    write_file("out/blank.ppm", "from an earlier run")
+    expect run_command("look photos out") == CommandResult {
+      exit_code: 1,
+      stderr: "adjust: photos/blank.ppm: the whole picture is backdrop\n"
+        + "adjust: wrote 1 of 2 pictures\n",
+    }
+
+    expect read_file("out/blank.ppm") == "from an earlier run"
+    expect read_file("out/box.ppm") == drawn(["WBW"])
+  })
+}
+
+test "a second backdrop line stops the run" with scenarios {
+  with_studio("backdrop 235\nbrighten 25\nbackdrop 240\n", [("box", drawn([".#."]))], () => {
+    expect run_command("look photos out")
+      == refused("look, line 3: a recipe can have only one backdrop line")
+    expect read_file("out/box.ppm") is none
   })
 }

@@ -7,7 +7,7 @@ pub type Form = binary | text
 // pixels are never copied.
 pub type Picture {
   pub readonly form: Form,
-  pub readonly width: Int,
+  pub readonly width: Size,
   bytes: List<u8>,  // The header, and then the pixels.
   header_size: Size,
 } where width > 0 and header_size <= bytes.size

@@ -1,18 +1,18 @@
-// Adjusts a picture that has been read whole, as a text one is.
+// Adjusts a picture that has been read whole, as a text one is, and any whose backdrop is wanted.
 import ./highlights { Allowance, Easing, is_eased }
 import ./ppm
-import ./steps { Step }
+import ./recipe { Recipe }
 
 // Returns the new file, and how the picture was eased.
-pub fn adjust(recipe: [Step], allowance: Allowance, take file: List<u8>) -> (List<u8>, Easing?) {
-  claim if ppm.decode(file) returns original {
+pub fn adjust(recipe: Recipe, allowance: Allowance, take file: List<u8>) -> (List<u8>, Easing?) {
+  claim if recipe.backdrop is none and ppm.decode(file) returns original {
     succeeds and any pixels: List<u8> {
-      is_eased(recipe, allowance, original.pixels(), pixels, result.1)
+      is_eased(recipe.steps, allowance, original.pixels(), pixels, result.1)
         and result.0 == original.file_with(pixels)
     }
   }
 
-  claim if recipe.is_empty() and ppm.decode(file) returns original {
+  claim if recipe == Recipe {} and ppm.decode(file) returns original {
     succeeds
       and result.1 is none
       and result.0
@@ -20,6 +20,11 @@ pub fn adjust(recipe: [Step], allowance: Allowance, take file: List<u8>) -> (Lis
   }
 
   var picture = ppm.decode(file)
-  easing = highlights.adjust(recipe, allowance, edit picture.pixels())
+  easing = if recipe.backdrop is some(backdrop) {
+    backdrop.adjust(recipe.steps, allowance, picture.width, edit picture.pixels())
+  } else {
+    highlights.adjust(recipe.steps, allowance, edit picture.pixels())
+  }
+
   (picture.encode(), easing)
 }
