@@ -22,6 +22,27 @@ fn Backdrop.whiten(self, width: Size, edit pixels: [u8]) -> Size {
 
 pub data NoProduct {}
 
+// A reason for the owner to look at a picture that was written.
+pub type Doubt = no_backdrop | mostly_backdrop(percent: Int)
+
+// With this much backdrop, a pale product may have been taken for some of it.
+const doubtful_percent = 95
+
+fn doubt_about(backdrop_count: Size, pixel_count: Size) -> Doubt? {
+  require backdrop_count < pixel_count
+
+  if backdrop_count == 0 { return :no_backdrop }
+  percent = 100 * backdrop_count / pixel_count
+  if percent >= doubtful_percent { :mostly_backdrop(percent) } else { none }
+}
+
+pub fn Doubt.message(self) -> Text {
+  match self {
+    :no_backdrop => "no backdrop found"
+    :mostly_backdrop(percent) => "backdrop is {percent}% of the picture"
+  }
+}
+
 // Every step leaves pure white as it is, and white that isn't brightening's doing is never burned.
 // So once the backdrop is white, the whole picture can be adjusted as usual.
 pub fn Backdrop.adjust(
@@ -30,18 +51,20 @@ pub fn Backdrop.adjust(
   allowance: Allowance,
   width: Size,
   edit pixels: [u8],
-) -> Easing? {
+) -> (Easing?, Doubt?) {
   require pixels.size % 3 == 0, 0 < width <= pixels.size / 3
 
   pixel_count = pixels.size / 3
-  product_count = pixel_count - @whiten(width, edit pixels)
-  if product_count == 0 { fail NoProduct {} }
+  backdrop_count = @whiten(width, edit pixels)
+  if backdrop_count == pixel_count { fail NoProduct {} }
 
   // A survey only knows that it has nothing to look for if it's allowed every pixel.
-  allowed = highlights.allowed_pixels(allowance, product_count)
-  highlights.adjust_within(
-    recipe,
-    if allowance == 100 { pixel_count } else { allowed },
-    edit pixels,
-  )
+  allowed = if allowance == 100 {
+    pixel_count
+  } else {
+    highlights.allowed_pixels(allowance, pixel_count - backdrop_count)
+  }
+
+  easing = highlights.adjust_within(recipe, allowed, edit pixels)
+  (easing, doubt_about(backdrop_count, pixel_count))
 }

@@ -113,14 +113,14 @@ const brighten_25: List<Step> = [:tone(:brighten, 25)]
 
 test "the allowance is a share of the product, and the backdrop uses none of it" {
   var pixels = grays([240, 240, 240, 240, 100, 100, 220, 230])
-  expect paper.adjust(brighten_25, 25, 8, edit pixels)
+  expect paper.adjust(brighten_25, 25, 8, edit pixels).0
     == Easing { strength: 62, burned_in_full: 2, allowed: 1 }
   expect pixels == grays([255, 255, 255, 255, 116, 116, 254, 255])
 }
 
 test "all of the product may burn if easing is off" {
   var pixels = grays([240, 220, 230])
-  expect paper.adjust(brighten_25, 100, 3, edit pixels) is none
+  expect paper.adjust(brighten_25, 100, 3, edit pixels).0 is none
   expect pixels == grays([255, 255, 255])
 }
 
@@ -153,7 +153,12 @@ test "any recipe leaves the backdrop white, and is eased as the model says for t
     .filter(index => not found.has((index % width, index / width)))
 
   var pixels = copy original
-  easing = backdrop.adjust(recipe, Allowance.units(percent * 10_000), width, edit pixels) catch _ {
+  (easing, _) = backdrop.adjust(
+    recipe,
+    Allowance.units(percent * 10_000),
+    width,
+    edit pixels,
+  ) catch _ {
     expect product.is_empty()
     return
   }
@@ -178,4 +183,11 @@ test "any recipe leaves the backdrop white, and is eased as the model says for t
     adjusted = steps.adjust_pixel(recipe, strength, steps.pixel_at(original, index))
     expect steps.pixel_at(pixels, index) == if product.has(index) { adjusted } else { steps.white }
   }
+}
+
+test "no backdrop is doubtful, and so is 95% or more, rounded down" {
+  expect doubt_about(0, each(1, 1000)) == :no_backdrop
+  expect doubt_about(each(1, 949), 1000) is none
+  expect doubt_about(each(950, 959), 1000) == :mostly_backdrop(95)
+  expect doubt_about(107_999_999, 108_000_000) == :mostly_backdrop(99)
 }

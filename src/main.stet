@@ -49,7 +49,7 @@ type Batch {
 }
 
 type CannotStart { message: Text }
-type Outcome = adjusted | eased(Easing) | failed(message: Text)
+type Outcome = written(easing: Easing?, warning: Text?) | failed(message: Text)
 
 const some_failed_code = 1
 const cannot_start_code = 2
@@ -107,18 +107,6 @@ fn prepare(options: Options) -> Batch {
   Batch { recipe: parsed, allowance: options.allowance, photos, out, names }
 }
 
-spec fn Outcome.tells(self, easing: Easing?) -> Bool {
-  match self {
-    :adjusted => easing is none
-    :eased(reported) => easing == reported
-    :failed(_) => false
-  }
-}
-
-fn outcome_of(easing: Easing?) -> Outcome {
-  if easing is some(reduced) { :eased(reduced) } else { :adjusted }
-}
-
 // Returns none if there's no room for the picture's survey just now, or if it has to be read whole.
 // That goes for one that changes meanwhile too, since reading it whole tries again until it's
 // steady. And if there's a backdrop line, any pixel may turn out to depend on the last row.
@@ -133,7 +121,7 @@ fn Batch.adjust_in_pieces(self, name: Str) -> Outcome? {
   }
 
   claim every Original.adjust returned saved {
-    result is some(outcome) and outcome.tells(saved.easing)
+    result is some(:written(easing, none)) and easing == saved.easing
   }
 
   claim result is none | some(:failed(_)) or Original.adjust returned _
@@ -147,7 +135,7 @@ fn Batch.adjust_in_pieces(self, name: Str) -> Outcome? {
     // but it hands each read and write to another thread, and a batch takes half as long again.
     survey_bytes = try Size.of(highlights.survey_bytes(@allowance, original.pixel_count()))
     _room = try runtime.reserve(survey_bytes)
-    some(outcome_of(original.adjust(@recipe.steps, @allowance, @out, name).easing))
+    some(:written(original.adjust(@recipe.steps, @allowance, @out, name).easing, none))
   } catch error {
     if error.reason is :changed { none } else { :failed(error.unquoted()) }
   }
@@ -164,19 +152,23 @@ fn Batch.adjust_whole(self, name: Str) -> Outcome {
     identical(folder, @out)
       and path == name
       and last whole.adjust returned adjusted
-      and adjusted.0 == bytes
+      and adjusted.file == bytes
   }
 
-  claim if result is :failed(_) {
-    io.Folder.save never returned _
+  claim if result is :written(easing, warning) {
+    io.Folder.save returned _
+      and last whole.adjust returned adjusted
+      and easing == adjusted.easing
+      and (warning is none) == (adjusted.doubt is none)
   } else {
-    io.Folder.save returned _ and last whole.adjust returned adjusted and result.tells(adjusted.1)
+    io.Folder.save never returned _
   }
 
   {
-    (file, easing) = whole.adjust(@recipe, @allowance, @photos.read(name))
-    @out.save(name, file)
-    outcome_of(easing)
+    adjusted = whole.adjust(@recipe, @allowance, @photos.read(name))
+    @out.save(name, adjusted.file)
+    warning = adjusted.doubt.map(doubt => "{@photos.name_of(name)}: {doubt.message()}")
+    :written(adjusted.easing, warning)
   } catch e {
     match e {
       io.Error(error) => :failed(error.unquoted())
@@ -249,14 +241,14 @@ fn easing_line(name: Str, easing: Easing) -> Text {
 }
 
 spec fn eased_indexes(outcomes: [Outcome]) -> [Int] {
-  range_list(0, outcomes.size).filter(index => outcomes[index] is :eased(_))
+  range_list(0, outcomes.size).filter(index => outcomes[index] is :written(some(_), _))
 }
 
 proof fn eased_take_turns(outcomes: [Outcome], index: Int) {
   require 0 <= index < outcomes.size
 
-  spec earlier = range_list(0, index).count(at => outcomes[at] is :eased(_))
-  claim if outcomes[index] is :eased(_) { eased_indexes(outcomes).get(earlier) == index }
+  spec earlier = range_list(0, index).count(at => outcomes[at] is :written(some(_), _))
+  claim if outcomes[index] is :written(some(_), _) { eased_indexes(outcomes).get(earlier) == index }
 
   prove range_list(0, outcomes.size)
     == range_list(0, index) + [index] + range_list(index + 1, outcomes.size)
@@ -270,7 +262,7 @@ fn report(names: [Text], outcomes: [Outcome]) -> u8 {
   claim Console.print.calls.size == eased_indexes(outcomes).size
   claim before Console.print(line) {
     eased_indexes(outcomes).get(Console.print.calls.size) is some(index)
-      and outcomes.get(index) is some(:eased(easing))
+      and outcomes.get(index) is some(:written(some(easing), _))
       and names.get(index) is some(name)
       and line == easing_line(name, easing)
   }
@@ -279,12 +271,14 @@ fn report(names: [Text], outcomes: [Outcome]) -> u8 {
 
   for index, outcome in outcomes {
     invariant Console.print.calls.size
-      == range_list(0, index).count(at => outcomes[at] is :eased(_))
+      == range_list(0, index).count(at => outcomes[at] is :written(some(_), _))
 
     proof eased_take_turns(outcomes, index)
     match outcome {
-      :adjusted => {}
-      :eased(easing) => Console.print(easing_line(names[index], easing))
+      :written(easing, warning) => {
+        if easing is some(reduced) { Console.print(easing_line(names[index], reduced)) }
+        if warning is some(message) { print_message(message) }
+      }
       :failed(message) => print_message(message)
     }
   }

@@ -168,7 +168,8 @@ test "a picture that changes once it's opened is read again, and listed by what 
   }
 
   Disk.stat_file.answer_next(:ok(before))
-  expect batch.adjust_all() == [:eased(Easing { strength: 24, burned_in_full: 1, allowed: 0 })]
+  expect batch.adjust_all()
+    == [:written(Easing { strength: 24, burned_in_full: 1, allowed: 0 }, none)]
   expect io.read("out/plate.ppm") == concat(["P6 1 1 255 ", [254, 254, 254]])
 }
 
@@ -340,5 +341,49 @@ test "a second backdrop line stops the run" with scenarios {
     expect run_command("look photos out")
       == refused("look, line 3: a recipe can have only one backdrop line")
     expect read_file("out/box.ppm") is none
+  })
+}
+
+test "a picture that's nearly all backdrop is named, and written as usual" with scenarios {
+  pictures: List<(Str, Text)> = [
+    ("cup", "P6\n4 3\n255\n" + "z".repeat(15) + "nnnAAA" + "z".repeat(15)),
+    ("full", "P6\n2 1\n255\npppAAA"),
+    ("ring", "P6\n5 4\n255\n" + "z".repeat(21) + "AAA" + "z".repeat(36)),
+  ]
+
+  with_studio("backdrop 120\nbrighten 100\nbrighten 25\n", pictures, () => {
+    expect run_command("look photos out") == CommandResult {
+      stdout: "cup.ppm: brightening reduced to 89% (burned pixels: 1 at 100%, 0 allowed)\n"
+        + "full.ppm: brightening reduced to 87% (burned pixels: 1 at 100%, 0 allowed)\n",
+      stderr: "adjust: photos/full.ppm: no backdrop found\n"
+        + "adjust: photos/ring.ppm: backdrop is 95% of the picture\n"
+        + "adjust: wrote 3 of 3 pictures\n",
+    }
+
+    expect read_file_bytes("out/ring.ppm")
+      == concat(["P6\n5 4\n255\n", [255; 21], [163; 3], [255; 36]])
+  })
+}
+
+test "pictures to look at are named in order among the failures" with scenarios {
+  pictures: List<(Str, Text)> = [
+    ("bead", drawn([".".repeat(39) + "#"])),
+    ("blank", drawn(["..", ".."])),
+    ("shirt", drawn(["c#", "ac"])),
+    ("torn", "P6 2 2 255 abc"),
+  ]
+
+  with_studio("backdrop 235\nbrighten 25\n", pictures, () => {
+    expect run_command("look photos out") == CommandResult {
+      exit_code: 1,
+      stdout: "shirt.ppm: brightening reduced to 58% (burned pixels: 1 at 100%, 0 allowed)\n",
+      stderr: "adjust: photos/bead.ppm: backdrop is 97% of the picture\n"
+        + "adjust: photos/blank.ppm: the whole picture is backdrop\n"
+        + "adjust: photos/shirt.ppm: no backdrop found\n"
+        + "adjust: photos/torn.ppm: it ends before its last pixel\n"
+        + "adjust: wrote 2 of 4 pictures\n",
+    }
+
+    expect read_file("out/blank.ppm") is none and read_file("out/shirt.ppm") is not none
   })
 }
