@@ -188,6 +188,13 @@ test "whatever fails, a picture is the old one or the new one" with scenarios {
   with_one_picture(() => check_all_or_nothing("look one out"))
 }
 
+test "so it is with a backdrop line" with scenarios {
+  with_one_picture(() => {
+    write_file("look", "backdrop 245\nbrighten 25")
+    check_all_or_nothing("look one out")
+  })
+}
+
 test "two runs at once leave one run's picture" with scenarios {
   with_one_picture(() => check_concurrent("look one out", "empty one out"))
 }

@@ -71,5 +71,12 @@ expect_text err 'adjust: vast/huge.ppm: the work ran out of memory'
 expect_text err 'adjust: wrote 1 of 2 pictures'
 cmp expected small/binary.ppm
 
+# With a backdrop line, each picture is held whole, so that one doesn't fit at any allowance.
+printf 'backdrop 235\nbrighten 25\n' > studio
+expect_exit 1 env STET_MEMORY=200M "$PROGRAM" studio vast whitened --allow-white 100
+expect_text err 'adjust: vast/binary.ppm: no backdrop found'
+expect_text err 'adjust: vast/huge.ppm: the work ran out of memory'
+cmp expected whitened/binary.ppm
+
 expect_exit 0 "$PROGRAM" --help
 expect_text out usage
