@@ -2,15 +2,28 @@
 //
 // The bits follow the pixels' order, with no padding at the end of a row. So a picture that's one
 // pixel wide takes no more room than a square one.
+part proofs/counting
+
 import masks
+import ./steps { Pixel, nth_pixel }
 
 pub const word_pixels = 64
 const word_bytes = 3 * word_pixels
 
 pub type Stencil = List<u64>
 
+pub spec fn has(stencil: [u64], index: Int) -> Bool {
+  0 <= index < word_pixels * stencil.size
+    and has_bit(stencil[index / word_pixels], index % word_pixels)
+}
+
+pub spec fn is_light(pixel: Pixel, level: Int) -> Bool {
+  pixel.red >= level and pixel.green >= level and pixel.blue >= level
+}
+
 inline fn light_word(pixels: [u8], level: u8) -> u64 {
   require pixels.size == word_bytes
+  claim every k in 0..word_pixels { has_bit(result, k) == is_light(nth_pixel(pixels, k), level) }
 
   var darkest = [u8(0); word_pixels]
   for k in 0..word_pixels {
@@ -23,10 +36,18 @@ inline fn light_word(pixels: [u8], level: u8) -> u64 {
 // The pixels whose red, green and blue are all at least `level`.
 pub simd fn of_light(pixels: [u8], level: u8) -> Stencil {
   require pixels.size % 3 == 0, level > 0
+  claim result.size == pixels.size.ceil_div(word_bytes)
+  claim every index in 0..word_pixels * result.size {
+    has(result, index) == (index < pixels.size / 3 and is_light(nth_pixel(pixels, index), level))
+  }
 
   var stencil = List.filled(pixels.size.ceil_div(word_bytes), u64(0))
   whole_words = pixels.size / word_bytes
   for word in 0..whole_words {
+    invariant every index in 0..word_pixels * word {
+      has(stencil, index) == is_light(nth_pixel(pixels, index), level)
+    }
+
     stencil[word] = light_word(pixels[word_bytes * word..word_bytes * (word + 1)], level)
   }
 
@@ -41,14 +62,29 @@ pub simd fn of_light(pixels: [u8], level: u8) -> Stencil {
   stencil
 }
 
+pub spec fn count_below(stencil: [u64], end: Int) -> Int {
+  range_list(0, end).count(index => has(stencil, index))
+}
+
 pub simd fn count(stencil: [u64]) -> Size {
+  claim result == count_below(stencil, word_pixels * stencil.size)
+
   var total: Size = 0
-  for bits in stencil { total += bits.count_ones() }
+  for word, bits in stencil {
+    invariant total == count_below(stencil, word_pixels * word)
+
+    proof word_adds_its_ones(stencil, word)
+    total += bits.count_ones()
+  }
+
   total
 }
 
 inline fn whiten_word(bits: u64, edit pixels: [u8]) {
   require pixels.size == word_bytes
+  claim every at in 0..word_bytes {
+    pixels[at] == if has_bit(bits, at / 3) { 255 } else { (old pixels)[at] }
+  }
 
   var fill = [u8(0); word_pixels]
   for k in 0..word_pixels {
@@ -65,9 +101,17 @@ inline fn whiten_word(bits: u64, edit pixels: [u8]) {
 // Makes the stencil's pixels pure white, and leaves the others alone.
 pub simd fn whiten(stencil: [u64], edit pixels: [u8]) {
   require pixels.size % 3 == 0, stencil.size == pixels.size.ceil_div(word_bytes)
+  claim every at in 0..pixels.size {
+    pixels[at] == if has(stencil, at / 3) { 255 } else { (old pixels)[at] }
+  }
 
   whole_words = pixels.size / word_bytes
   for word in 0..whole_words {
+    invariant every at in 0..pixels.size {
+      pixels[at]
+        == if at < word_bytes * word and has(stencil, at / 3) { 255 } else { (old pixels)[at] }
+    }
+
     if stencil[word] == 0 { continue }
     whiten_word(stencil[word], edit pixels[word_bytes * word..word_bytes * (word + 1)])
   }
