@@ -1,8 +1,8 @@
 // Makes a picture's backdrop pure white, and adjusts the rest, which is the product.
-import ./flood
+import ./flood { Grid }
 import ./highlights { Allowance, Easing }
 import ./stencil
-import ./steps { Step }
+import ./steps { Pixel, Step, pixels_of }
 
 pub type Level = Int where 1 <= it <= 255
 
@@ -10,12 +10,19 @@ pub type Level = Int where 1 <= it <= 255
 // are joined to the picture's edge, or all of them if it's `everywhere`.
 pub data Backdrop { level: Level, is_everywhere: Bool = false }
 
+pub spec fn Backdrop.grid(self, width: Int, pixels: [Pixel]) -> Grid {
+  require width > 0
+
+  Grid { light: pixels.map(pixel => stencil.is_light(pixel, @level)), width }
+}
+
 // Returns how many pixels the backdrop has.
 fn Backdrop.whiten(self, width: Size, edit pixels: [u8]) -> Size {
   require pixels.size % 3 == 0, 0 < width <= pixels.size / 3
 
   light = stencil.of_light(pixels, u8(@level))
-  found = if @is_everywhere { light } else { flood.from_edge(light, width, pixels.size / 3) }
+  grid: ProofOnly<Grid> = proof_only(@grid(width, pixels_of(pixels)))
+  found = if @is_everywhere { light } else { flood.from_edge(light, width, pixels.size / 3, grid) }
   stencil.whiten(found, edit pixels)
   stencil.count(found)
 }
