@@ -7,7 +7,7 @@ pub type Form = binary | text
 // pixels are never copied.
 pub type Picture {
   pub readonly form: Form,
-  pub readonly width: Size,
+  pub readonly width: Int,
   bytes: List<u8>,  // The header, and then the pixels.
   header_size: Size,
 } where width > 0 and header_size <= bytes.size
@@ -103,7 +103,9 @@ type Header { form: Form, size: Size, width: Int, level_count: Int }
 
 // `file` may be just the file's start. If that holds the whole header, the answer is the same.
 fn read_header(file: [u8]) -> Header {
-  claim if succeeds { 1 <= result.size <= file.size and result.width > 0 }
+  claim if succeeds {
+    1 <= result.size <= file.size and 0 < result.width <= result.level_count / 3
+  }
 
   form: Form = if file.starts_with("P6") {
     :binary
@@ -140,6 +142,7 @@ pub fn decode(take file: List<u8>) -> Picture {
     result.pixels().size % 3 == 0 and result.header().is_prefix_of(file)
   }
 
+  claim if succeeds { result.width <= result.pixels().size / 3 }
   claim if succeeds and result.form is :binary { result.file_with(result.pixels()) == file }
 
   Header { form, size: header_size, width, level_count } = read_header(file)

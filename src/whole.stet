@@ -1,8 +1,9 @@
 // Adjusts a picture that has been read whole, as a text one is, and any whose backdrop is wanted.
-import ./backdrop { Doubt }
+import ./backdrop { Doubt, is_doubt_for }
 import ./highlights { Allowance, Easing, is_eased }
 import ./ppm
 import ./recipe { Recipe }
+import ./steps { pixels_of }
 
 pub data Adjusted { file: List<u8>, easing: Easing?, doubt: Doubt? }
 
@@ -11,6 +12,29 @@ pub fn adjust(recipe: Recipe, allowance: Allowance, take file: List<u8>) -> Adju
     succeeds and result.doubt is none and any pixels: List<u8> {
       is_eased(recipe.steps, allowance, original.pixels(), pixels, result.easing)
         and result.file == original.file_with(pixels)
+    }
+  }
+
+  claim if recipe.backdrop is some(rule) and ppm.decode(file) returns original {
+    before = pixels_of(original.pixels())
+    product = rule.product(original.width, before)
+    if product.is_empty() {
+      fails
+    } else {
+      succeeds
+        and is_doubt_for(before.size - product.size, before.size, result.doubt)
+        and any pixels: List<u8> {
+          pixels.size == original.pixels().size
+            and rule.is_eased(
+              recipe.steps,
+              allowance,
+              original.width,
+              before,
+              pixels_of(pixels),
+              result.easing,
+            )
+            and result.file == original.file_with(pixels)
+        }
     }
   }
 

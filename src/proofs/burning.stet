@@ -135,7 +135,7 @@ proof fn white_pixels_go_on(
   steps.pixels_join(kept, found)
 }
 
-proof fn no_strength_is_no_brightening(recipe: [Step]) {
+pub proof fn no_strength_is_no_brightening(recipe: [Step]) {
   claim every pixel: Pixel {
     after_steps(recipe, 0, pixel) == after_steps(without_brightening(recipe), full_strength, pixel)
   }

@@ -185,18 +185,20 @@ proof fn walk_stays_in(grid: Grid, walk: Walk, index: Int, is_in: fn(Int) -> Boo
   if at > 0 { walk_stays_in(grid, walk, index, is_in, at - 1) }
 }
 
-spec fn Grid.is_closed(self, is_in: fn(Int) -> Bool) -> Bool {
+pub spec fn Grid.is_closed(self, is_in: fn(Int) -> Bool) -> Bool {
   (every index in 0..@light.size {
     if @is_light(index) and @is_on_edge(index) { is_in(index) }
   })
     and every from in 0..@light.size {
       every to in 0..@light.size {
-        if is_in(from) and @is_light(to) and @are_neighbors(from, to) { is_in(to) }
+        if is_in(from) and @is_light(from) and @is_light(to) and @are_neighbors(from, to) {
+          is_in(to)
+        }
       }
     }
 }
 
-proof fn joined_is_in(grid: Grid, index: Int, is_in: fn(Int) -> Bool) {
+pub proof fn joined_is_in(grid: Grid, index: Int, is_in: fn(Int) -> Bool) {
   require grid.is_closed(is_in)
   claim if grid.is_joined(index) { grid.is_light(index) and is_in(index) }
 
