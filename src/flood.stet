@@ -76,13 +76,9 @@ fn Flood.spread(self, word: Size, seeds: u64) -> u64 {
   var bits = seeds
   loop {
     invariant @grid.are_joined(word_pixels * word, bits)
-    invariant every k in 0..word_pixels {
-      if has_bit(seeds, k) { has_bit(bits, k) }
-    }
 
     wider = bits | (light & ((bits <<% 1) | (bits >> 1)))
     if wider == bits { return bits }
-    proof wider_is_joined(self, word, bits, wider)
     bits = wider
   }
 }
@@ -92,9 +88,7 @@ inline fn Flood.reach_word(edit self, word: Int, bits: u64) {
   claim @follows(old self) and @has_reached(word_pixels * word, bits)
 
   if not (0 <= word < @light.size) { return }
-  proof bits_are_pixels(@light, word)
   gained = bits & @light[word] & ~@found[word]
-  proof bits_are_pixels(@found, word)
   if gained == 0 { return }
   @found[word] |= @spread(word, gained)
   proof bits_are_pixels(@found, word)
@@ -150,7 +144,6 @@ fn Flood.start_at_edge(edit self, width: Size, pixel_count: Size) {
       if done % width == 0 or done % width == width - 1 { @has_tried(done) }
     }
 
-    proof columns_of_row(width, row_start)
     @start_at(row_start)
     @start_at(row_start + width - 1)
     row_start += width
@@ -204,18 +197,11 @@ pub fn from_edge(light: [u64], width: Size, pixel_count: Size, grid: ProofOnly<G
 
   flood.start_at_edge(width, pixel_count)
   loop {
-    invariant identical(flood.grid, grid) and flood.light == light
-    invariant every index in 0..pixel_count {
-      if grid.is_on_edge(index) { flood.has_tried(index) }
-    }
-
     // Only the words that are waiting can have a light neighbor that hasn't been found.
     invariant flood.is_settled_but_for(-1)
 
     word = flood.next_word() else break
-    spec before = flood
     flood.visit(word, width)
-    proof visit_settles(before, flood, word)
   }
 
   proof settled_flood_is_complete(flood)

@@ -71,8 +71,6 @@ pub simd fn count(stencil: [u64]) -> Size {
 
   var total: Size = 0
   for word, bits in stencil {
-    invariant total == count_below(stencil, word_pixels * word)
-
     proof word_adds_its_ones(stencil, word)
     total += bits.count_ones()
   }

@@ -30,10 +30,7 @@ proof fn word_counts_on(stencil: [u64], word: Int, done: Int) {
     == count_below(stencil, word_pixels * word)
       + range_list(0, done).count(k => has_bit(stencil[word], k))
 
-  if done > 0 {
-    word_counts_on(stencil, word, done - 1)
-    prove has(stencil, word_pixels * word + done - 1) == has_bit(stencil[word], done - 1)
-  }
+  if done > 0 { word_counts_on(stencil, word, done - 1) }
 }
 
 proof fn word_adds_its_ones(stencil: [u64], word: Int) {

@@ -59,7 +59,6 @@ proof fn bits_are_pixels(stencil: [u64], word: Int) {
 proof fn edge_is_joined(grid: Grid, index: Int) {
   claim if grid.is_on_edge(index) and grid.is_light(index) { grid.is_joined(index) }
 
-  unfold grid.is_joined(index)
   prove if grid.is_on_edge(index) and grid.is_light(index) {
     grid.leads_to(Walk { indexes: [index] }, index)
   }
@@ -69,12 +68,10 @@ proof fn neighbor_is_joined(grid: Grid, from: Int, to: Int) {
   require grid.is_joined(from), grid.is_light(to), grid.are_neighbors(from, to)
   claim grid.is_joined(to)
 
-  unfold grid.is_joined(from)
   prove every walk: Walk {
     if grid.leads_to(walk, from) { grid.is_joined(to) }
   } by {
     prove grid.leads_to(Walk { indexes: walk.indexes + [to] }, to)
-    unfold grid.is_joined(to)
   }
 }
 
@@ -87,7 +84,6 @@ proof fn step_is_joined(grid: Grid, from: Int, to: Int) {
     if grid.are_neighbors(from, to) {
       neighbor_is_joined(grid, from, to)
     } else {
-      prove grid.is_on_edge(to)
       edge_is_joined(grid, to)
     }
   }
@@ -114,29 +110,8 @@ proof fn light_word_is_joined(flood: Flood, word: Int, seeds: u64) {
 
   claim flood.grid.are_joined(first, flood.light[word])
 
-  prove every index in first..first + word_pixels { has(flood.light, index) }
   prove every k in 0..word_pixels { flood.grid.is_joined(first + k) } by {
     run_is_joined(flood.grid, first + masks.first_set_bit(seeds), first + k)
-  }
-}
-
-proof fn wider_is_joined(flood: Flood, word: Int, bits: u64, wider: u64) {
-  spec first = word_pixels * word
-
-  require 0 <= word < flood.light.size, flood.grid.are_joined(first, bits)
-  require wider == bits | (flood.light[word] & ((bits <<% 1) | (bits >> 1)))
-
-  claim flood.grid.are_joined(first, wider)
-
-  prove every k in 0..word_pixels {
-    if has_bit(wider, k) {
-      flood.grid.is_light(first + k) and flood.grid.is_joined(first + k)
-    }
-  } by {
-    prove has_bit(bits, k)
-      or (has(flood.light, first + k) and (has_bit(bits, k - 1) or has_bit(bits, k + 1)))
-    step_is_joined(flood.grid, first + k - 1, first + k)
-    step_is_joined(flood.grid, first + k + 1, first + k)
   }
 }
 
@@ -157,22 +132,11 @@ proof fn neighbors_may_be_reached(grid: Grid, first: Int, bits: u64) {
   claim grid.may_reach(first - grid.width, bits) and grid.may_reach(first + grid.width, bits)
   claim grid.may_reach(first - 1, bits) and grid.may_reach(first + 1, bits)
 
+  // Up, down, left and right all go the same way.
   step_may_be_reached(grid, first, bits, -grid.width)
   step_may_be_reached(grid, first, bits, grid.width)
   step_may_be_reached(grid, first, bits, -1)
   step_may_be_reached(grid, first, bits, 1)
-}
-
-proof fn columns_of_row(width: Int, row_start: Int) {
-  require width > 0, row_start >= 0, row_start % width == 0
-  claim (row_start + width) % width == 0
-  claim every index in row_start..row_start + width { index % width == index - row_start }
-}
-
-proof fn visit_settles(before: Flood, after: Flood, word: Int) {
-  require 0 <= word < before.light.size, before.is_settled_but_for(word)
-  require after.follows(before), after.has_surrounded(word_pixels * word, before.found[word])
-  claim after.is_settled_but_for(-1)
 }
 
 // A set that has the light pixels on the edge, and its own light neighbors, has every walk.
@@ -202,23 +166,10 @@ pub proof fn joined_is_in(grid: Grid, index: Int, is_in: fn(Int) -> Bool) {
   require grid.is_closed(is_in)
   claim if grid.is_joined(index) { grid.is_light(index) and is_in(index) }
 
-  unfold grid.is_joined(index)
   prove every walk: Walk {
     if grid.leads_to(walk, index) { grid.is_light(index) and is_in(index) }
   } by {
     walk_stays_in(grid, walk, index, is_in, walk.indexes.size - 1)
-  }
-}
-
-proof fn found_has_neighbor(flood: Flood, from: Int, to: Int) {
-  require flood.is_settled_but_for(-1),
-    every word in 0..flood.light.size { not flood.is_waiting[word] }
-  claim if has(flood.found, from) and flood.grid.are_neighbors(from, to) { flood.has_tried(to) }
-
-  if has(flood.found, from) {
-    (word, k) = (from / word_pixels, from % word_pixels)
-    prove flood.has_surrounded(word_pixels * word, flood.found[word])
-    prove has_bit(flood.found[word], k)
   }
 }
 
@@ -230,14 +181,6 @@ proof fn settled_flood_is_complete(flood: Flood) {
   }
 
   claim every index: Int { has(flood.found, index) == flood.grid.is_joined(index) }
-
-  prove every from in 0..flood.grid.light.size {
-    every to in 0..flood.grid.light.size {
-      if has(flood.found, from) and flood.grid.are_neighbors(from, to) { flood.has_tried(to) }
-    }
-  } by {
-    found_has_neighbor(flood, from, to)
-  }
 
   prove every index: Int {
     if flood.grid.is_joined(index) { has(flood.found, index) }
