@@ -36,7 +36,10 @@ def check(width, drawing, *lines):
         # It takes a second or two. Going over the picture for each turn would take hours.
         command = [os.environ["PROGRAM"], "recipe", "photos", "out"]
         done = subprocess.run(command, capture_output=True, text=True, timeout=300)
-        assert (done.returncode, done.stderr) == (0, "adjust: wrote 1 of 1 picture\n"), done.stderr
+
+        # A development build's runtime adds lines of its own, about a task that holds its core.
+        messages = [text for text in done.stderr.splitlines() if text.startswith("adjust: ")]
+        assert (done.returncode, messages) == (0, ["adjust: wrote 1 of 1 picture"]), done.stderr
 
         burned = 0 if "everywhere" in line else drawing.count(ENCLOSED)
         allowed = (drawing.count(PRODUCT) + burned) // 200
