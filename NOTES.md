@@ -1,7 +1,9 @@
 # Notes
 
 ## Open questions
-None.
+- With `--subfolders`, should an OUT that's inside PHOTOS be passed over, or refused? Today it's
+  searched like any other subfolder, since an earlier run's pictures can't be told from originals.
+  So a second run won't replace them (rule 6), and adjusts them again, one folder further down.
 
 ## Rules that must always hold
 1. An empty recipe gives me every pixel back unchanged. One with a `backdrop` line isn't empty.
@@ -17,10 +19,26 @@ None.
 8. Without `everywhere`, a highlight that the product encloses is never taken for backdrop.
 9. A recipe with no `backdrop` line finds no backdrop and warns of none. The whole picture is then
    the product, so paper that's nearly white counts against the allowance.
+10. A picture in a subfolder gets exactly the pixels and the easing that it would get directly in
+    PHOTOS.
+11. Every picture found is written or reported, and pictures with the same name in different folders
+    are never mixed up.
+12. Without `--subfolders`, no subfolder of PHOTOS is entered, and none is made in OUT.
 
 ## Other rules that a user would notice
-- Only files directly in PHOTOS are read, and `.ppm` may be in capitals. Subfolders, other kinds of
-  file and names that start with a dot are passed over. A folder with no pictures is an error.
+- `.ppm` may be in capitals. Other names, and those that start with a dot, are passed over. It's an
+  error if no pictures are found.
+- A folder whose name ends in `.ppm` is entered with `--subfolders`. Without it, it counts as a
+  picture that fails.
+- A symbolic link to a folder isn't entered. In PHOTOS it's passed over, unless its name makes it a
+  picture. In OUT, the pictures that would be saved through it fail.
+- With `--subfolders`, a picture fails if an original is at its path under OUT, which can happen when
+  one of PHOTOS and OUT is inside the other.
+- A folder under OUT is made only when a picture is about to be saved there. It stays if that save
+  fails.
+- A subfolder that can't be listed is named in order among the failures, and so is a name whose kind
+  can't be found out. Neither counts as a picture. The exit code is then 1, even if no pictures were
+  found, since some may be in there.
 - A picture that's a symbolic link, in PHOTOS or in OUT, is reported and not followed.
 - OUT is made if it's missing. It can't be the same folder as PHOTOS.
 - A picture that runs out of memory is tried again by itself. If it still doesn't fit, it's reported
@@ -43,7 +61,7 @@ None.
   the run before anything is written.
 - A recipe's lines may end with LF, CR LF, CR, or any other of Unicode's line breaks.
 - The allowance has up to four decimal places, and rounds down to whole pixels.
-- The list is printed in order of name, once the whole batch is done.
+- The list is printed in order of the whole path under PHOTOS, once the whole batch is done.
 - A pixel counts against the allowance only if brightening is to blame: it ends up pure white, and
   wouldn't with the brighten steps left out. One or two clipped channels don't count, so a strong
   red can lose detail without any easing.
