@@ -14,6 +14,7 @@ import ./highlights { Allowance, Easing }
 import ./pieces { Original }
 import ./ppm
 import ./recipe { Recipe }
+import ./tree
 import ./whole
 
 // Pictures are only ever saved whole, and only once the two folders are known to differ.
@@ -65,11 +66,6 @@ fn read_recipe(file: cli.File) -> Recipe {
   }
 }
 
-// Hidden files are left out, since a Mac puts a ._name.ppm beside each picture that it copies.
-fn is_picture_name(name: Str) -> Bool {
-  name.lower_ascii().ends_with(".ppm") and not name.starts_with(".")
-}
-
 fn prepare(options: Options) -> Batch {
   // The batch's two folders are the ones that were named, and were found to differ.
   spec photos_path = options.photos.path()
@@ -93,7 +89,7 @@ fn prepare(options: Options) -> Batch {
 
   parsed = read_recipe(options.recipe)
   photos = io.Folder.open_to_read(options.photos.path())
-  names = photos.list_names().filter(name => is_picture_name(name))
+  names = tree.search_top(photos).names
   if names.is_empty() {
     fail CannotStart { message: "{photos.name} has no .ppm pictures" }
   }
