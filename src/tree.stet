@@ -1,9 +1,16 @@
-// Finds the pictures in PHOTOS. A picture's name is its path under PHOTOS, such as mugs/front.ppm.
+// Finds the pictures in PHOTOS, and makes way for them in OUT. A picture's name is its path under
+// either, such as mugs/blue/front.ppm.
 import io
+
+// This tells a folder from any other, by whatever path it was reached.
+pub data FolderId { device: Int, inode: Int }
+
+fn id_of(stat: io.Stat) -> FolderId { FolderId { device: stat.device, inode: stat.inode } }
 
 pub data Found {
   names: List<Text> = [],                 // The pictures and the unlisted subfolders, in order.
   unlisted: Map<Text, io.Error> = Map(),  // Why each of those subfolders couldn't be listed.
+  folders: Set<FolderId> = Set(),         // The folders that hold the originals.
 }
 
 // Hidden files are left out, since a Mac puts a ._name.ppm beside each picture that it copies.
@@ -21,6 +28,7 @@ pub fn search_top(photos: io.Folder) -> Found {
 // whole folder if one name in it can't be looked up.
 pub fn search_all(photos: io.Folder) -> Found {
   var found = Found {}
+  if photos.stat() is some(top) { found.folders.add(id_of(top)) }
   var waiting = found.search(photos, "")
   while waiting.pop() is some(folder) {
     waiting.append(found.search(photos, folder)) catch error { found.add_unlisted(folder, error) }
@@ -42,7 +50,8 @@ fn Found.search(edit self, photos: io.Folder, folder: Str) -> List<Text> {
       continue
     }
 
-    if stat?.kind is some(:folder) {
+    if stat is some(entry) and entry.kind is :folder {
+      @folders.add(id_of(entry))
       subfolders.push(path)
     } else if is_picture_name(name) {
       @names.push(path)
@@ -55,4 +64,38 @@ fn Found.search(edit self, photos: io.Folder, folder: Str) -> List<Text> {
 fn Found.add_unlisted(edit self, path: Str, take error: io.Error) {
   @names.push(path)
   @unlisted[path] = error
+}
+
+pub type OriginalInTheWay {}
+
+// Makes the folder that a picture is about to be saved in. If one of PHOTOS and OUT is inside the
+// other, an original may be at the picture's path, and then this fails.
+pub fn Found.make_way(self, out: io.Folder, name: Str) {
+  {
+    if @has_original_at(out, name) { fail OriginalInTheWay {} }
+    folder = folder_of(name)
+    if not folder.is_empty() { out.make_folders(folder) }
+  } catch io.Error(error) {
+    // The error may name a folder, but it's the picture that has to be reported.
+    fail out.error(name, error.reason)
+  }
+}
+
+// This goes by the file's folders and not by the file, since replacing a hard link to an original
+// does no harm. It asks about each of them, since the search may not have reached the nearest.
+fn Found.has_original_at(self, out: io.Folder, name: Str) -> Bool {
+  if out.stat(name)?.kind is not some(:file) { return false }
+
+  var path = name
+  while not path.is_empty() {
+    path = folder_of(path)
+    if out.stat(path) is some(folder) and @folders.has(id_of(folder)) { return true }
+  }
+
+  false
+}
+
+fn folder_of(name: Str) -> Str {
+  (folder, file) = name.cut_last('/')
+  if file is none { "" } else { folder }
 }
