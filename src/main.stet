@@ -1,7 +1,7 @@
-// adjust RECIPE PHOTOS OUT [--allow-white PERCENT]
+// adjust RECIPE PHOTOS OUT [--allow-white PERCENT] [--subfolders]
 //
-// Applies a recipe to each picture in one folder, saves the results in another, and lists the
-// pictures whose brightening had to be reduced.
+// Applies a recipe to each picture in one folder or tree, saves the results in another, and lists
+// the pictures whose brightening had to be reduced.
 import cli
 import cores
 import io
@@ -14,17 +14,19 @@ import ./highlights { Allowance, Easing }
 import ./pieces { Original }
 import ./ppm
 import ./recipe { Recipe }
-import ./tree
+import ./tree { Found, OriginalInTheWay }
 import ./whole
 
 // Pictures are only ever saved whole, and only once the two folders are known to differ.
 claim never uses files except [
   files.read,
   io.Folder.open_or_create,
+  io.Folder.make_folders,
   io.Folder.save,
   io.Folder.save_with,
 ]
 
+claim before io.Folder.make_folders(_) { io.is_same_file returned false }
 claim before io.Folder.save(_, _, _, _, _) { io.is_same_file returned false }
 claim before io.Folder.save_with(_) { io.is_same_file returned false }
 
@@ -34,6 +36,7 @@ data Options {
   photos: cli.File,            // the folder of originals, which are never changed
   out: cli.File,               // the folder for the new pictures, which is made if it's missing
   allowance: Allowance = 0.5,  // how much of a product brightening may push to pure white
+  subfolders: Bool,            // also do every folder under PHOTOS, saving at the same paths in OUT
 }
 
 Options is cli.Cli {
@@ -46,11 +49,16 @@ type Batch {
   allowance: Allowance,
   photos: io.Folder,
   out: io.Folder,
-  names: List<Text>,
+  subfolders: Bool,
+  found: Found,
 }
 
 type CannotStart { message: Text }
-type Outcome = written(easing: Easing?, warning: Text?) | failed(message: Text)
+
+type Outcome =
+  | written(easing: Easing?, warning: Text?)
+  | failed(message: Text)
+  | unlisted(message: Text)  // It's a subfolder, so it doesn't count as a picture.
 
 const some_failed_code = 1
 const cannot_start_code = 2
@@ -89,8 +97,8 @@ fn prepare(options: Options) -> Batch {
 
   parsed = read_recipe(options.recipe)
   photos = io.Folder.open_to_read(options.photos.path())
-  names = tree.search_top(photos).names
-  if names.is_empty() {
+  found = if options.subfolders { tree.search_all(photos) } else { tree.search_top(photos) }
+  if found.names.is_empty() {
     fail CannotStart { message: "{photos.name} has no .ppm pictures" }
   }
 
@@ -100,7 +108,23 @@ fn prepare(options: Options) -> Batch {
     fail CannotStart { message: "PHOTOS and OUT are one folder, so the originals would be lost" }
   }
 
-  Batch { recipe: parsed, allowance: options.allowance, photos, out, names }
+  Batch {
+    recipe: parsed,
+    allowance: options.allowance,
+    photos,
+    out,
+    subfolders: options.subfolders,
+    found,
+  }
+}
+
+// This comes just before each save, so that a damaged picture leaves no empty folder.
+fn Batch.make_way(self, name: Str) {
+  if @subfolders { @found.make_way(@out, name) }
+}
+
+fn Batch.refuse_to_replace(self, name: Str) -> Outcome {
+  :failed("{@out.name_of(name)}: it's one of the originals, so it can't be replaced")
 }
 
 // Returns none if there's no room for the picture's survey just now, or if it has to be read whole.
@@ -131,9 +155,13 @@ fn Batch.adjust_in_pieces(self, name: Str) -> Outcome? {
     // but it hands each read and write to another thread, and a batch takes half as long again.
     survey_bytes = try Size.of(highlights.survey_bytes(@allowance, original.pixel_count()))
     _room = try runtime.reserve(survey_bytes)
+    @make_way(name)
     some(:written(original.adjust(@recipe.steps, @allowance, @out, name).easing, none))
-  } catch error {
-    if error.reason is :changed { none } else { :failed(error.unquoted()) }
+  } catch e {
+    match e {
+      io.Error(error) => if error.reason is :changed { none } else { :failed(error.unquoted()) }
+      OriginalInTheWay(_) => @refuse_to_replace(name)
+    }
   }
 }
 
@@ -162,6 +190,7 @@ fn Batch.adjust_whole(self, name: Str) -> Outcome {
 
   {
     adjusted = whole.adjust(@recipe, @allowance, @photos.read(name))
+    @make_way(name)
     @out.save(name, adjusted.file)
     warning = adjusted.doubt.map(doubt => "{@photos.name_of(name)}: {doubt.message()}")
     :written(adjusted.easing, warning)
@@ -170,6 +199,7 @@ fn Batch.adjust_whole(self, name: Str) -> Outcome {
       io.Error(error) => :failed(error.unquoted())
       ppm.Problem(problem) => :failed("{@photos.name_of(name)}: {problem.message}")
       NoProduct(_) => :failed("{@photos.name_of(name)}: the whole picture is backdrop")
+      OriginalInTheWay(_) => @refuse_to_replace(name)
     }
   }
 }
@@ -186,6 +216,11 @@ fn Batch.adjust_alone(self, name: Str) -> Outcome {
   (@adjust_in_pieces(name) else @adjust_isolated(name)) catch stop {
     :failed("{@photos.name_of(name)}: {stop}")
   }
+}
+
+// Returns none if the name is a picture's.
+fn Batch.as_unlisted(self, name: Str) -> Outcome? {
+  :unlisted((try @found.unlisted.get(name)).unquoted())
 }
 
 // Hands each picture to one worker, and keeps what became of it.
@@ -209,10 +244,13 @@ const spare_workers = 4
 const most_workers = 256  // This limit comes from `cores.each`.
 
 fn Batch.adjust_all_in_pieces(self) -> List<Outcome?> {
-  worker_count = min(cores.count() + spare_workers, min(@names.size, most_workers))
-  with Work = Worklist { outcomes: List.filled(@names.size, none) } {
+  names = @found.names
+  worker_count = min(cores.count() + spare_workers, min(names.size, most_workers))
+  with Work = Worklist { outcomes: List.filled(names.size, none) } {
     cores.each(worker_count, _ => {
-      while Work.next() is some(index) { Work.record(index, @adjust_in_pieces(@names[index])) }
+      while Work.next() is some(index) {
+        Work.record(index, @as_unlisted(names[index]) else @adjust_in_pieces(names[index]))
+      }
     })
 
     Work.results()
@@ -222,10 +260,11 @@ fn Batch.adjust_all_in_pieces(self) -> List<Outcome?> {
 // Whole pictures take a lot of memory, so they come afterward, and only one to a core. A picture
 // fails for want of memory only once it has had all of it.
 fn Batch.adjust_all(self) -> List<Outcome> {
-  indexes = List.filled_by(@names.size, index => index)
+  names = @found.names
+  indexes = List.filled_by(names.size, index => index)
   first = @adjust_all_in_pieces()
-  second = cores.map(indexes, index => first[index] else @adjust_beside_others(@names[index]))
-  indexes.map(index => second[index] else @adjust_alone(@names[index]))
+  second = cores.map(indexes, index => first[index] else @adjust_beside_others(names[index]))
+  indexes.map(index => second[index] else @adjust_alone(names[index]))
 }
 
 fn print_message(message: Str) { Log.line("adjust: {system.unquoted_line(message)}") }
@@ -263,7 +302,7 @@ fn report(names: [Text], outcomes: [Outcome]) -> u8 {
       and line == easing_line(name, easing)
   }
 
-  claim (result == 0) == outcomes.all(outcome => outcome is not :failed(_))
+  claim (result == 0) == outcomes.all(outcome => outcome is :written(_, _))
 
   for index, outcome in outcomes {
     invariant Console.print.calls.size
@@ -275,12 +314,13 @@ fn report(names: [Text], outcomes: [Outcome]) -> u8 {
         if easing is some(reduced) { Console.print(easing_line(names[index], reduced)) }
         if warning is some(message) { print_message(message) }
       }
-      :failed(message) => print_message(message)
+      :failed(message) | :unlisted(message) => print_message(message)
     }
   }
 
-  written = outcomes.count(outcome => outcome is not :failed(_))
-  print_message("wrote {written.with_commas()} of {outcomes.size.with_noun("picture", "pictures")}")
+  written = outcomes.count(outcome => outcome is :written(_, _))
+  pictures = outcomes.count(outcome => outcome is not :unlisted(_))
+  print_message("wrote {written.with_commas()} of {pictures.with_noun("picture", "pictures")}")
   if written == outcomes.size { 0 } else { some_failed_code }
 }
 
@@ -295,7 +335,7 @@ fn main() -> u8 {
   }
 
   claim before report(names, outcomes) {
-    any Batch.adjust_all(run) returned results { names == run.names and outcomes == results }
+    any Batch.adjust_all(run) returned results { names == run.found.names and outcomes == results }
   }
 
   claim every report returned code { result == code }
@@ -311,5 +351,5 @@ fn main() -> u8 {
     return cannot_start_code
   }
 
-  report(batch.names, batch.adjust_all())
+  report(batch.found.names, batch.adjust_all())
 }

@@ -1,4 +1,5 @@
 // These tests run the real main on a simulated machine.
+import file_details
 import server/scenarios {
   CommandResult, check_all_or_nothing, check_concurrent, read_file, read_file_bytes, run_command,
   write_file,
@@ -164,7 +165,8 @@ test "a picture that changes once it's opened is read again, and listed by what 
     allowance: 0,
     photos: io.Folder.open_to_read("in"),
     out: io.Folder.open_or_create("out"),
-    names: ["plate.ppm"],
+    subfolders: false,
+    found: Found { names: ["plate.ppm"] },
   }
 
   Disk.stat_file.answer_next(:ok(before))
@@ -392,5 +394,147 @@ test "pictures to look at are named in order among the failures" with scenarios 
     }
 
     expect read_file("out/blank.ppm") is none and read_file("out/shirt.ppm") is not none
+  })
+}
+
+// Each picture is one row of `drawn` pixels.
+fn with_range(recipe_text: Str, rows: [(Str, Str)], scene: fn()) {
+  with_studio(recipe_text, rows.map(((name, row)) => (name, drawn([row]))), scene)
+}
+
+fn eased(path: Str, strength: Int, burned: Int, allowed: Int = 0) -> Text {
+  "{path}: brightening reduced to {strength}% (burned pixels: {burned} at 100%, {allowed} allowed)\n"
+}
+
+// Everything below a folder, whether it's a file or not.
+fn paths_in(folder: Path) -> List<Text> {
+  io.walk(folder, _ => true).map(entry => entry.name).sorted()
+}
+
+test "each picture in a subfolder is saved at its path, just as it would be alone" with scenarios {
+  rows: List<(Str, Str)> = [
+    ("front", "a#"),
+    ("mugs/blue/front", "c#"),
+    ("mugs/white/front", ".#"),
+    ("plates/front", "bb#"),
+  ]
+
+  with_range("brighten 25\n", rows, () => {
+    expect run_command("look photos out --subfolders") == CommandResult {
+      stdout: eased("front.ppm", 58, 1)
+        + eased("mugs/white/front.ppm", 24, 1)
+        + eased("plates/front.ppm", 73, 2),
+      stderr: "adjust: wrote 4 of 4 pictures\n",
+    }
+
+    expect run_command("look out again --subfolders") == CommandResult {
+      stdout: eased("front.ppm", 0, 1)
+        + eased("mugs/blue/front.ppm", 77, 1)
+        + eased("mugs/white/front.ppm", 0, 1)
+        + eased("plates/front.ppm", 0, 2),
+      stderr: "adjust: wrote 4 of 4 pictures\n",
+    }
+
+    for (name, row) in rows {
+      write_file("one/a.ppm", drawn([row]))
+      expect run_command("look one alone").exit_code == 0
+      expect read_file("out/{name}.ppm") == read_file("alone/a.ppm")
+    }
+
+    expect run_command("look photos flat") == CommandResult {
+      stdout: eased("front.ppm", 58, 1),
+      stderr: "adjust: wrote 1 of 1 picture\n",
+    }
+
+    expect paths_in("flat") == ["front.ppm"]
+  })
+}
+
+test "the list is in order of whole paths, and OUT has only the folders it needs" with scenarios {
+  rows: List<(Str, Str)> = [
+    ("mugs/a", ".b"),
+    ("mugs", ".a"),
+    ("mugs-old/a", "g."),
+    ("mugs/.trash/a", "gg"),
+  ]
+
+  with_range("brighten 25\n", rows, () => {
+    write_file("photos/set.ppm/B.PPM", drawn(["ll"]))
+    write_file("photos/mugs/._a.ppm", "junk")
+    write_file("photos/notes/sizes.txt", "small\n")
+    expect run_command("look photos out --subfolders --allow-white 50") == CommandResult {
+      stdout: eased("mugs-old/a.ppm", 24, 2, 1)
+        + eased("mugs.ppm", 58, 2, 1)
+        + eased("mugs/a.ppm", 73, 2, 1)
+        + eased("set.ppm/B.PPM", 33, 2, 1),
+      stderr: "adjust: wrote 4 of 4 pictures\n",
+    }
+
+    expect paths_in("out") == [
+      "mugs", "mugs-old", "mugs-old/a.ppm", "mugs.ppm", "mugs/a.ppm", "set.ppm", "set.ppm/B.PPM",
+    ]
+  })
+}
+
+test "warnings and failures have the picture's path" with scenarios {
+  rows: List<(Str, Str)> = [
+    ("spring/plates/top", ".a."),
+    ("spring/mugs/top", ".#."),
+    ("spring/mugs/blank", ".."),
+    ("spring/shirts/top", "#"),
+  ]
+
+  with_range("backdrop 235\nbrighten 25\n", rows, () => {
+    expect run_command("look photos out --subfolders") == CommandResult {
+      exit_code: 1,
+      stdout: eased("spring/plates/top.ppm", 58, 1),
+      stderr: "adjust: photos/spring/mugs/blank.ppm: the whole picture is backdrop\n"
+        + "adjust: photos/spring/shirts/top.ppm: no backdrop found\n"
+        + "adjust: wrote 3 of 4 pictures\n",
+    }
+
+    expect read_file("out/spring/mugs/top.ppm") == drawn(["WBW"])
+  })
+}
+
+test "a file where a picture's folder should go fails only that picture" with scenarios {
+  with_range("brighten 25\n", [("plates/a", "a#")], () => {
+    write_file("photos/mugs/a.ppm", each(copy drawn([".#"]).bytes, as_binary(drawn([".#"]))))
+    write_file("photos/bowls/torn.ppm", "P3\n2 1\n255\n50 70\n")
+    write_file("out/mugs", "a note\n")
+    expect run_command("look photos out --subfolders") == CommandResult {
+      exit_code: 1,
+      stdout: eased("plates/a.ppm", 58, 1),
+      stderr: "adjust: photos/bowls/torn.ppm: it ends before its last pixel\n"
+        + "adjust: out/mugs/a.ppm: it isn't a folder\n"
+        + "adjust: wrote 1 of 3 pictures\n",
+    }
+
+    expect paths_in("out") == ["mugs", "plates", "plates/a.ppm"]
+    expect read_file("out/mugs") == "a note\n"
+  })
+}
+
+test "it's an error if there are no pictures at any depth" with scenarios {
+  with_range("brighten 25\n", [(".trash/a", "#")], () => {
+    write_file("photos/notes/sizes.txt", "small\n")
+    expect run_command("look photos out --subfolders") == refused("photos has no .ppm pictures")
+    expect not io.exists("out")
+  })
+}
+
+test "a subfolder that can't be listed is named, and isn't counted" with scenarios {
+  with_range("brighten 25\n", [("a/a", "#"), ("b/locked.ppm/a", "#"), ("c/a", "#")], () => {
+    file_details.chmod("photos/b/locked.ppm", 0)
+    expect run_command("look photos out --subfolders") == CommandResult {
+      exit_code: 1,
+      stderr: "adjust: photos/b/locked.ppm: access is denied\nadjust: wrote 2 of 2 pictures\n",
+    }
+
+    expect paths_in("out") == ["a", "a/a.ppm", "c", "c/a.ppm"]
+    expect run_command("look photos/b again --subfolders") == CommandResult {
+      exit_code: 1,
+      stderr: "adjust: photos/b/locked.ppm: access is denied\nadjust: wrote 0 of 0 pictures\n",
+    }
   })
 }
