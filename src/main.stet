@@ -97,7 +97,7 @@ fn prepare(options: Options) -> Batch {
 
   parsed = read_recipe(options.recipe)
   photos = io.Folder.open_to_read(options.photos.path())
-  found = if options.subfolders { tree.search_all(photos) } else { tree.search_top(photos) }
+  var found = if options.subfolders { tree.search_all(photos) } else { tree.search_top(photos) }
   if found.names.is_empty() {
     fail CannotStart { message: "{photos.name} has no .ppm pictures" }
   }
@@ -106,6 +106,11 @@ fn prepare(options: Options) -> Batch {
   out = io.Folder.open_or_create(options.out.path())
   if io.is_same_file(options.photos.path(), options.out.path()) {
     fail CannotStart { message: "PHOTOS and OUT are one folder, so the originals would be lost" }
+  }
+
+  // OUT may be among the originals that the search couldn't reach.
+  if not found.unlisted.is_empty() and io.is_within(options.out.path(), options.photos.path()) {
+    found.protect(out)
   }
 
   Batch {

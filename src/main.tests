@@ -538,3 +538,51 @@ test "a subfolder that can't be listed is named, and isn't counted" with scenari
     }
   })
 }
+
+fn not_replaced(path: Str) -> Text {
+  "adjust: {path}: it's one of the originals, so it can't be replaced\n"
+}
+
+test "no original is replaced, though one of PHOTOS and OUT is inside the other" with scenarios {
+  with_shop(() => {
+    original = each(mug, vase)
+    names: List<Text> = ["a.ppm", "b.ppm", "new/a.ppm", "photos/b.ppm"]
+    for name in names { write_file("photos/{name}", original) }
+    expect run_command("look photos . --subfolders") == CommandResult {
+      exit_code: 1,
+      stderr: not_replaced("photos/b.ppm") + "adjust: wrote 3 of 4 pictures\n",
+    }
+
+    expect run_command("look photos photos/new --subfolders") == CommandResult {
+      exit_code: 1,
+      stderr: not_replaced("photos/new/a.ppm") + "adjust: wrote 3 of 4 pictures\n",
+    }
+
+    photos = io.Folder.open_to_read("photos")
+    expect names.all(name => photos.read_text(name) == original)
+  })
+}
+
+test "nor is one that's hidden from the search by a subfolder that can't be listed" with scenarios {
+  with_range("brighten 25\n", [("a", "#"), ("b", "#"), ("locked/new/a", "c")], () => {
+    file_details.chmod("photos/locked", 0x40)  // It can only be passed through.
+    expect run_command("look photos photos/locked/new --subfolders") == CommandResult {
+      exit_code: 1,
+      stderr: not_replaced("photos/locked/new/a.ppm")
+        + "adjust: photos/locked: access is denied\nadjust: wrote 1 of 2 pictures\n",
+    }
+
+    expect read_file("photos/locked/new/a.ppm") == drawn(["c"])
+  })
+}
+
+test "a second run replaces the first one's pictures, if it doesn't find them" with scenarios {
+  with_range("brighten 25\n", [("mugs/a", "#")], () => {
+    out: Path = each("out", ".", "photos/.new")
+    for (recipe_name, row) in [("look", "B"), ("empty", "#")] {
+      expect run_command("{recipe_name} photos {out} --subfolders")
+        == CommandResult { stderr: "adjust: wrote 1 of 1 picture\n" }
+      expect io.read_text("{out}/mugs/a.ppm") == drawn([row])
+    }
+  })
+}

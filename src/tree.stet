@@ -28,7 +28,7 @@ pub fn search_top(photos: io.Folder) -> Found {
 // whole folder if one name in it can't be looked up.
 pub fn search_all(photos: io.Folder) -> Found {
   var found = Found {}
-  if photos.stat() is some(top) { found.folders.add(id_of(top)) }
+  found.protect(photos)
   var waiting = found.search(photos, "")
   while waiting.pop() is some(folder) {
     waiting.append(found.search(photos, folder)) catch error { found.add_unlisted(folder, error) }
@@ -64,6 +64,11 @@ fn Found.search(edit self, photos: io.Folder, folder: Str) -> List<Text> {
 fn Found.add_unlisted(edit self, path: Str, take error: io.Error) {
   @names.push(path)
   @unlisted[path] = error
+}
+
+// Takes every file that's below the folder for an original.
+pub fn Found.protect(edit self, folder: io.Folder) {
+  if folder.stat() is some(stat) { @folders.add(id_of(stat)) }
 }
 
 pub type OriginalInTheWay {}
