@@ -586,3 +586,79 @@ test "a second run replaces the first one's pictures, if it doesn't find them" w
     }
   })
 }
+
+test "a link to a folder is entered neither in PHOTOS nor in OUT" with scenarios {
+  with_range("brighten 25\n", [("bowls/a", "#"), ("mugs/a", "#")], () => {
+    io.make_folders("out")
+    file_details.make_symlink("../in", "photos/more")
+    file_details.make_symlink("../photos/mugs", "out/mugs")
+    expect run_command("look photos out --subfolders") == CommandResult {
+      exit_code: 1,
+      stderr: "adjust: {io.error("out/mugs/a.ppm", :link).unquoted()}\n"
+        + "adjust: wrote 1 of 2 pictures\n",
+    }
+
+    expect paths_in("out") == ["bowls", "bowls/a.ppm", "mugs"]
+    expect read_file("photos/mugs/a.ppm") == drawn(["#"])
+  })
+}
+
+test "a picture whose folder shuts it out is reported by its own path" with scenarios {
+  with_range("brighten 25\n", [("z", "#")], () => {
+    write_file("photos/mugs/a.ppm", each(mug, vase))
+    io.make_folders("out/mugs")
+
+    // The names in these folders can be read, but they can't be opened or added to.
+    (folder, mode) = each(("photos", 0x100), ("out", 0x100), ("out", 0x140))
+    file_details.chmod("./{folder}/mugs", mode)
+    expect run_command("look photos out --subfolders") == CommandResult {
+      exit_code: 1,
+      stderr: "adjust: {folder}/mugs/a.ppm: access is denied\nadjust: wrote 1 of 2 pictures\n",
+    }
+  })
+}
+
+test "workers that share folders never mix up pictures of one name" with scenarios {
+  with_shop(() => {
+    numbers = List.filled_by(30, index => 10 + index)
+    for number in numbers {
+      level = 4 * number
+      write_file(
+        "many/{number % 2}/{number}/front.ppm",
+        if number % 3 == 0 {
+          copy "P3 1 1 255 {level} 0 0".bytes
+        } else {
+          concat(["P6 1 1 255 ", [u8(level), 0, 0]])
+        },
+      )
+    }
+
+    expect run_command("look many out --subfolders")
+      == CommandResult { stderr: "adjust: wrote 30 of 30 pictures\n" }
+    for number in numbers {
+      picture = ppm.decode(io.read("out/{number % 2}/{number}/front.ppm"))
+      expect picture.pixels() == [u8(5 * number), 0, 0]
+    }
+  })
+}
+
+test "whatever fails, a picture in a new folder is whole or missing" with scenarios {
+  with_shop(() => {
+    write_file("one/mugs/blue/a.ppm", each(mug, vase))
+    check_all_or_nothing("look one out --subfolders")
+  })
+}
+
+test "two runs at once can make the same folders" with scenarios {
+  with_shop(() => {
+    write_file("one/mugs/blue/a.ppm", each(mug, vase))
+    check_concurrent("look one out --subfolders", "empty one out --subfolders")
+  })
+}
+
+test "whatever fails, the originals in an OUT that's inside PHOTOS stay" with scenarios {
+  with_range("brighten 25\n", [("a", "#"), ("mugs/blue/a", "c")], () => {
+    simulate(() => { _ = run_command("look photos photos/mugs/blue --subfolders") })
+    expect read_file("photos/mugs/blue/a.ppm") == drawn(["c"])
+  })
+}
