@@ -26,6 +26,7 @@ claim never uses files except [
   io.Folder.save_with,
 ]
 
+claim never uses io.Folder.make_folders except [Batch.make_way]
 claim before io.Folder.make_folders(_) { io.is_same_file returned false }
 claim before io.Folder.save(_, _, _, _, _) { io.is_same_file returned false }
 claim before io.Folder.save_with(_) { io.is_same_file returned false }
@@ -89,6 +90,8 @@ fn prepare(options: Options) -> Batch {
   }
 
   claim if succeeds { result.allowance == options.allowance }
+  claim if succeeds { result.subfolders == options.subfolders }
+  claim if not options.subfolders { tree.search_all never called }
   claim if succeeds {
     last read_recipe(file) returned answer
       and identical(file, options.recipe)
@@ -125,7 +128,16 @@ fn prepare(options: Options) -> Batch {
 
 // This comes just before each save, so that a damaged picture leaves no empty folder.
 fn Batch.make_way(self, name: Str) {
+  claim if not @subfolders { succeeds and io.Folder.make_folders never called }
+
   if @subfolders { @found.make_way(@out, name) }
+}
+
+spec fn Batch.has_made_way(self, name: Str) -> Bool {
+  not @subfolders
+    or any Found.make_way(found, folder, path) returned _ {
+      identical(found, @found) and identical(folder, @out) and path == name
+    }
 }
 
 fn Batch.refuse_to_replace(self, name: Str) -> Outcome {
@@ -145,6 +157,7 @@ fn Batch.adjust_in_pieces(self, name: Str) -> Outcome? {
       and path == name
   }
 
+  claim before Original.adjust(_) { @has_made_way(name) }
   claim every Original.adjust returned saved {
     result is some(:written(easing, none)) and easing == saved.easing
   }
@@ -184,6 +197,7 @@ fn Batch.adjust_whole(self, name: Str) -> Outcome {
       and adjusted.file == bytes
   }
 
+  claim before io.Folder.save(_) { @has_made_way(name) }
   claim if result is :written(easing, warning) {
     io.Folder.save returned _
       and last whole.adjust returned adjusted
@@ -265,6 +279,8 @@ fn Batch.adjust_all_in_pieces(self) -> List<Outcome?> {
 // Whole pictures take a lot of memory, so they come afterward, and only one to a core. A picture
 // fails for want of memory only once it has had all of it.
 fn Batch.adjust_all(self) -> List<Outcome> {
+  claim result.size == @found.names.size
+
   names = @found.names
   indexes = List.filled_by(names.size, index => index)
   first = @adjust_all_in_pieces()
@@ -305,6 +321,11 @@ fn report(names: [Text], outcomes: [Outcome]) -> u8 {
       and outcomes.get(index) is some(:written(some(easing), _))
       and names.get(index) is some(name)
       and line == easing_line(name, easing)
+  }
+
+  // Every picture that wasn't written is reported, and so is every subfolder that wasn't listed.
+  claim every outcome in outcomes {
+    if outcome is :failed(message) | :unlisted(message) { print_message(message) called }
   }
 
   claim (result == 0) == outcomes.all(outcome => outcome is :written(_, _))

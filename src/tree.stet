@@ -76,6 +76,10 @@ pub type OriginalInTheWay {}
 // Makes the folder that a picture is about to be saved in. If one of PHOTOS and OUT is inside the
 // other, an original may be at the picture's path, and then this fails.
 pub fn Found.make_way(self, out: io.Folder, name: Str) {
+  claim before io.Folder.make_folders(parent, path) {
+    identical(parent, out) and name.starts_with("{path}/")
+  }
+
   {
     if @has_original_at(out, name) { fail OriginalInTheWay {} }
     folder = folder_of(name)
