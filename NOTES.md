@@ -4,6 +4,9 @@
 - With `--subfolders`, should an OUT that's inside PHOTOS be passed over, or refused? Today it's
   searched like any other subfolder, since an earlier run's pictures can't be told from originals.
   So a second run won't replace them (rule 6), and adjusts them again, one folder further down.
+- Should two paths that differ only in capitals, such as `Mugs/a.ppm` and `mugs/a.ppm`, be refused
+  when OUT is on a disk that can't tell them apart? Today one replaces the other there, and both
+  count as written, as `A.ppm` and `a.ppm` always have.
 
 ## Rules that must always hold
 1. An empty recipe gives me every pixel back unchanged. One with a `backdrop` line isn't empty.
@@ -32,8 +35,9 @@
   picture that fails.
 - A symbolic link to a folder isn't entered. In PHOTOS it's passed over, unless its name makes it a
   picture. In OUT, the pictures that would be saved through it fail.
-- With `--subfolders`, a picture fails if an original is at its path under OUT, which can happen when
-  one of PHOTOS and OUT is inside the other.
+- With `--subfolders`, a picture fails if an original is at its path under OUT, which can happen
+  when one of PHOTOS and OUT is inside the other. Files in a hidden folder aren't originals. But if
+  a subfolder couldn't be listed, every file in an OUT that's inside PHOTOS is taken for one.
 - A folder under OUT is made only when a picture is about to be saved there. It stays if that save
   fails.
 - A subfolder that can't be listed is named in order among the failures, and so is a name whose kind
