@@ -44,3 +44,81 @@ recipe is `brighten 25` unless another is given.
 6. **A private original gets a public copy.** One with mode 600 came out with 644.
 7. **Extreme depth is slow.** One picture 1,000 folders down took 0.6 s, 1,500 down 16 s, and 2,000
    down 84 s. No shop files that deep, so it isn't counted as a bug.
+
+## 2027-01-07, at 3bd5081
+
+**Two bugs found.** This review looked where the one above didn't.
+
+### Bugs, worst first
+
+#### 1. A picture that's replaced by a longer file while it's being read isn't read again
+**Input.** A text picture gets a retouched version copied over it, 6,000 bytes longer and with a new
+modification time. The pause, like Ctrl-Z and `fg`, only makes the timing sure. In bash:
+
+    pic() { echo 'P3 2000 2000 255'; yes "$1 $1 $1" | head -n 3998000; yes "$2 $2 $2" | head -n 2000; }
+    mkdir photos; echo 'brighten 25' > look
+    pic 100 99 > photos/a.ppm; pic 150 149 > new.ppm
+    adjust look photos out & p=$!
+    until [ "$(sed -n 's/^rchar: //p' /proc/$p/io)" -gt 3000000 ]; do :; done
+    kill -STOP $p; cp new.ppm photos/a.ppm; kill -CONT $p; wait -f $p
+    uniq -c out/a.ppm
+
+**Right answer.** The new version, adjusted: 3,998,000 pixels at 188, and then 2,000 at 186. NOTES.md
+says that a picture that's seen to change is read again, and excuses only a rewrite that keeps its
+size and modification time. This one keeps neither. README.md also says that it's read again.
+
+**What it did.** It printed `wrote 1 of 1 picture`, exited with 0, and saved a picture that's part
+old and part new: 524,286 pixels at 125, one of 125, 125, 188, and the rest from the new version.
+It saved such a mix in 13 of 13 tries, and in 10 of 10 with no pause, when the file was overwritten
+in place. With a new version of the same size or a shorter one, all 40 tries were right.
+
+The two versions' values line up in that input. Where they don't, a sound picture is called damaged.
+With `backdrop 235`, a binary one of 4000 by 3000 was replaced in the same two ways by one with
+`# retouched` in its header. It failed with `it goes on after its last pixel` in 20 of 20 tries.
+With no `backdrop` line, that one was read again and written correctly.
+
+#### 2. A failure at a path of about 1,000 bytes or more doesn't name the picture
+This is minor, since few shops have such paths.
+
+**Input.** `DEEP` is ten folders, one inside another, each with a name of 99 letters. There are sound
+pictures at `photos/DEEP/blue/front.ppm` and `photos/DEEP/red/front.ppm`, and a file at
+`out/DEEP/red`. Run `adjust look photos out --subfolders`.
+
+**Right answer.** `adjust: out/DEEP/red/front.ppm: it isn't a folder`. TICKET.md and README.md take
+in pictures at any depth, and say that a failure has the picture's path.
+
+**What it did.** It cut the path off in the ninth folder, as `adjust: out/ddd…ddd...: it isn't a
+folder`, so the message doesn't tell which picture failed. The exit code was 1, as it should be. A
+picture that's a link is cut off too. The list, the warnings and the message for a damaged picture
+had the whole path, at up to 4,800 bytes.
+
+### What else was tried
+All of it was on the built program.
+- 300 binary pictures against a separate model, with AVX-512 and without. Their sizes were within a
+  few bytes of a piece's end, their headers up to 256 KB, and many burned just the allowance or one
+  pixel more. The bytes and the lists all agreed.
+- One picture of 4.4 GB, with a `backdrop` line and without (11 s each), 20,000 pictures in a tree
+  of 10,000 end folders (6 s), and a recipe of 3,000 steps (11 s for 24 megapixels).
+- 19 spellings of the allowance, misplaced arguments, and recipes from a pipe, in other encodings or
+  with stray characters. Each was read correctly or refused.
+- Names that differ only in their accents' encoding or after 250 bytes, and names with backslashes,
+  joiners or direction marks. None was mixed up, and `--subfolders` kept their order.
+- Memory limits from 16 MB up, one core, few open files, reads and syncs that stall for 70 s, and
+  disks with no locks, attributes or permissions. No wrong picture was written.
+
+Not tried: a disk that ignores capitals, or a real network disk or memory card.
+
+### For the owner to decide
+These were seen too, and add to the list above.
+
+1. **Swapping PHOTOS and OUT replaces the originals.** After `adjust look photos out`, the slip
+   `adjust look out photos` saves twice-brightened pictures over them all, and exits with 0. Should
+   replacing a file in OUT need an option?
+2. **Other files are passed over in silence.** With `a.ppm`, `b.pnm` and `c.jpg`, it says `wrote 1 of
+   1 picture` and exits with 0, though `b.pnm` is a sound PPM picture. Should it count what it skips?
+3. **A binary picture with CR LF after its 255 is refused with a misleading reason,** `it goes on
+   after its last pixel`. One with just a line end after its pixels is refused too.
+4. **At the very edge of a limit, a batch does worse than its pictures do alone.** At
+   `--allow-white 40`, one that fitted by itself in 184 MB failed in a batch until it had 186 MB. With
+   a hard limit of 32 open files, 12 of 16 pictures failed. Those were all reported. But with a limit
+   of 16, or when no thread could be started, the run could stop with exit code 102 and no list.
