@@ -662,3 +662,31 @@ test "whatever fails, the originals in an OUT that's inside PHOTOS stay" with sc
     expect read_file("photos/mugs/blue/a.ppm") == drawn(["c"])
   })
 }
+
+fn would_replace(path: Str) -> CommandResult {
+  refused("{path} would be replaced; check that it isn't an original, then add --replace")
+}
+
+test "swapping PHOTOS and OUT stops the run" with scenarios {
+  with_range("brighten 25\n", [("front", "a#"), ("side", "b#")], () => {
+    out = each("out", "photos/out")
+    write_file("{out}/other.ppm", drawn([".#"]))
+    expect run_command("look photos {out}") == CommandResult {
+      stdout: eased("front.ppm", 58, 1) + eased("side.ppm", 73, 1),
+      stderr: "adjust: wrote 2 of 2 pictures\n",
+    }
+
+    expect run_command("look {out} photos") == would_replace("photos/front.ppm")
+    expect read_file("photos/front.ppm") == drawn(["a#"])
+    expect read_file("photos/side.ppm") == drawn(["b#"])
+    expect read_file("photos/other.ppm") is none
+  })
+}
+
+test "so does an OUT that's another folder of originals" with scenarios {
+  with_range("brighten 25\n", [("back", "b#"), ("front", "a#"), ("mugs/front", ".#")], () => {
+    expect run_command("look photos photos/mugs") == would_replace("photos/mugs/front.ppm")
+    expect read_file("photos/mugs/front.ppm") == drawn([".#"])
+    expect read_file("photos/mugs/back.ppm") is none
+  })
+}
