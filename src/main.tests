@@ -690,3 +690,49 @@ test "so does an OUT that's another folder of originals" with scenarios {
     expect read_file("photos/mugs/back.ppm") is none
   })
 }
+
+// These are few, so that drawn pictures often share a path, and one folder often holds another.
+table Place | path: Path {
+  top       | "shop"
+  mugs      | "shop/mugs"
+  nested    | "shop/mugs/mugs"
+  hidden    | "shop/.old"
+  elsewhere | "out"
+}
+
+type Shot = back | front
+
+// Each folder below the working one has none, and each file has its contents.
+fn everything() -> List<(Text, List<u8>?)> {
+  paths_in(".").map(path => (path, read_file_bytes(path)))
+}
+
+test "whichever folders are named, every picture that was there is kept" (
+  pictures: List<(Place, Shot)>,
+  photos: Place,
+  out: Place,
+  subfolders: Bool,
+) with scenarios {
+  with_shop(() => {
+    write_file("{photos.path}/front.ppm", vase)
+    for (place, shot) in pictures { write_file("{place.path}/{shot.name}.ppm", mug) }
+
+    before = everything()
+    option = if subfolders { "--subfolders" } else { "" }
+    result = run_command("look {photos.path} {out.path} {option}")
+    if result.exit_code == 2 {
+      expect everything() == before
+    } else {
+      expect result.exit_code == 0 and everything() != before
+      expect before.all(entry => everything().has(entry))
+    }
+  })
+}
+
+test "whatever fails, a picture that was in OUT is kept" with scenarios {
+  with_one_picture(() => {
+    option = each("", "--subfolders")
+    simulate(() => { _ = run_command("look one out {option}") })
+    expect read_file("out/mug.ppm") == "from an earlier run"
+  })
+}
