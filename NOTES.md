@@ -17,7 +17,8 @@
 4. Brightening is reduced only when it would break that limit, and no further than it has to be.
    Every picture whose brightening was reduced is listed, and no other.
 5. My white backdrop stays white.
-6. My originals are never changed, and I never get a half-written picture.
+6. My originals are never changed, and I never get a half-written picture. `--replace` trusts me
+   that the files in OUT aren't originals, unless the run itself found them in PHOTOS.
 7. A picture that can't be adjusted is reported, and doesn't stop the others.
 8. Without `everywhere`, a highlight that the product encloses is never taken for backdrop.
 9. A recipe with no `backdrop` line finds no backdrop and warns of none. The whole picture is then
@@ -27,6 +28,7 @@
 11. Every picture found is written or reported, and pictures with the same name in different folders
     are never mixed up.
 12. Without `--subfolders`, no subfolder of PHOTOS is entered, and none is made in OUT.
+13. Without `--replace`, no picture that was there when the run began is replaced.
 
 ## Other rules that a user would notice
 - `.ppm` may be in capitals. Other names, and those that start with a dot, are passed over. It's an
@@ -35,9 +37,11 @@
   picture that fails.
 - A symbolic link to a folder isn't entered. In PHOTOS it's passed over, unless its name makes it a
   picture. In OUT, the pictures that would be saved through it fail.
-- With `--subfolders`, a picture fails if an original is at its path under OUT, which can happen
-  when one of PHOTOS and OUT is inside the other. Files in a hidden folder aren't originals. But if
-  a subfolder couldn't be listed, every file in an OUT that's inside PHOTOS is taken for one.
+- Without `--replace`, a picture fails if its path in OUT couldn't be looked up at the start, since a
+  file may be there. A pipe or a device at that path fails it too, and doesn't stop the run.
+- With `--subfolders --replace`, a picture fails if an original is at its path under OUT, which can
+  happen when one of PHOTOS and OUT is inside the other. Files in a hidden folder aren't originals.
+  But if a subfolder couldn't be listed, every file in an OUT that's inside PHOTOS is taken for one.
 - A folder under OUT is made only when a picture is about to be saved there. It stays if that save
   fails.
 - A subfolder that can't be listed is named in order among the failures, and so is a name whose kind
@@ -73,7 +77,7 @@
   number is accepted, with that one level wrong.
 - Ctrl-C doesn't tidy up or print the list so far. The pictures that were finished stay in OUT
   unlisted, beside a hidden `.saving~` file for each one that was under way. Running the batch again
-  gives the whole list, and usually removes those files.
+  with `--replace` gives the whole list, and usually removes those files.
 - The list shows a control character in a name, or a byte that isn't UTF-8, as U+FFFD. So two such
   names can look alike there.
 - A recipe may have one line `backdrop LEVEL` or `backdrop LEVEL everywhere`, in any place and in

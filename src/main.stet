@@ -1,4 +1,4 @@
-// adjust RECIPE PHOTOS OUT [--allow-white PERCENT] [--subfolders]
+// adjust RECIPE PHOTOS OUT [--allow-white PERCENT] [--subfolders] [--replace]
 //
 // Applies a recipe to each picture in one folder or tree, saves the results in another, and lists
 // the pictures whose brightening had to be reduced.
@@ -38,6 +38,7 @@ data Options {
   out: cli.File,               // the folder for the new pictures, which is made if it's missing
   allowance: Allowance = 0.5,  // how much of a product brightening may push to pure white
   subfolders: Bool,            // also do every folder under PHOTOS, saving at the same paths in OUT
+  replace: Bool,               // replace files in OUT, trusting that they aren't originals
 }
 
 Options is cli.Cli {
@@ -116,6 +117,11 @@ fn prepare(options: Options) -> Batch {
     found.protect(out)
   }
 
+  if not options.replace and found.first_to_replace(out) is some(name) {
+    advice = "check that it isn't an original, then add --replace"
+    fail CannotStart { message: "{out.name_of(name)} would be replaced; {advice}" }
+  }
+
   Batch {
     recipe: parsed,
     allowance: options.allowance,
@@ -128,8 +134,11 @@ fn prepare(options: Options) -> Batch {
 
 // This comes just before each save, so that a damaged picture leaves no empty folder.
 fn Batch.make_way(self, name: Str) {
-  claim if not @subfolders { succeeds and io.Folder.make_folders never called }
+  claim if not @subfolders {
+    succeeds == not @found.unchecked.has(name) and io.Folder.make_folders never called
+  }
 
+  if @found.unchecked.get(name) is some(reason) { fail @out.error(name, reason) }
   if @subfolders { @found.make_way(@out, name) }
 }
 

@@ -65,9 +65,9 @@ test "the owner sets the allowance" with scenarios {
     write_file("in/plate.ppm", plate)
     expect run_command("look in out --allow-white 49.9").stdout
       == "plate.ppm: brightening reduced to 62% (burned pixels: 2 at 100%, 1 allowed)\n"
-    expect run_command("look in out --allow-white 50")
+    expect run_command("look in out --allow-white 50 --replace")
       == CommandResult { stderr: "adjust: wrote 3 of 3 pictures\n" }
-    expect run_command("look in out --allow-white={each("100.1", "-1", "few")}").exit_code == 2
+    expect run_command("look in again --allow-white={each("100.1", "-1", "few")}").exit_code == 2
   })
 }
 
@@ -187,18 +187,18 @@ fn with_one_picture(scene: fn()) {
 }
 
 test "whatever fails, a picture is the old one or the new one" with scenarios {
-  with_one_picture(() => check_all_or_nothing("look one out"))
+  with_one_picture(() => check_all_or_nothing("look one out --replace"))
 }
 
 test "so it is with a backdrop line" with scenarios {
   with_one_picture(() => {
     write_file("look", "backdrop 245\nbrighten 25")
-    check_all_or_nothing("look one out")
+    check_all_or_nothing("look one out --replace")
   })
 }
 
 test "two runs at once leave one run's picture" with scenarios {
-  with_one_picture(() => check_concurrent("look one out", "empty one out"))
+  with_one_picture(() => check_concurrent("look one out --replace", "empty one out --replace"))
 }
 
 // A picture of several pieces is drafted at full strength, and its last pixels turn that down.
@@ -208,7 +208,7 @@ test "whatever fails, a draft that burns too much is never seen" with scenarios 
     (backdrop, glare) = (List.filled(3 * 88_000, u8(255)), List.filled(3 * 1000, u8(240)))
     write_file("one/mug.ppm", concat(["P6 1000 89 255 ", backdrop, glare]))
     write_file("out/mug.ppm", "from an earlier run")
-    check_all_or_nothing("look one out")
+    check_all_or_nothing("look one out --replace")
   })
 }
 
@@ -334,7 +334,7 @@ test "a picture that's all backdrop fails, and leaves its earlier version" with 
   pictures: List<(Str, Text)> = [("blank", drawn(["..", ".."])), ("box", drawn([".#."]))]
   with_studio("backdrop 235\nbrighten 25\n", pictures, () => {
     write_file("out/blank.ppm", "from an earlier run")
-    expect run_command("look photos out") == CommandResult {
+    expect run_command("look photos out --replace") == CommandResult {
       exit_code: 1,
       stderr: "adjust: photos/blank.ppm: the whole picture is backdrop\n"
         + "adjust: wrote 1 of 2 pictures\n",
@@ -437,7 +437,7 @@ test "each picture in a subfolder is saved at its path, just as it would be alon
 
     for (name, row) in rows {
       write_file("one/a.ppm", drawn([row]))
-      expect run_command("look one alone").exit_code == 0
+      expect run_command("look one alone --replace").exit_code == 0
       expect read_file("out/{name}.ppm") == read_file("alone/a.ppm")
     }
 
@@ -548,12 +548,12 @@ test "no original is replaced, though one of PHOTOS and OUT is inside the other"
     original = each(mug, vase)
     names: List<Text> = ["a.ppm", "b.ppm", "new/a.ppm", "photos/b.ppm"]
     for name in names { write_file("photos/{name}", original) }
-    expect run_command("look photos . --subfolders") == CommandResult {
+    expect run_command("look photos . --subfolders --replace") == CommandResult {
       exit_code: 1,
       stderr: not_replaced("photos/b.ppm") + "adjust: wrote 3 of 4 pictures\n",
     }
 
-    expect run_command("look photos photos/new --subfolders") == CommandResult {
+    expect run_command("look photos photos/new --subfolders --replace") == CommandResult {
       exit_code: 1,
       stderr: not_replaced("photos/new/a.ppm") + "adjust: wrote 3 of 4 pictures\n",
     }
@@ -566,7 +566,7 @@ test "no original is replaced, though one of PHOTOS and OUT is inside the other"
 test "nor is one that's hidden from the search by a subfolder that can't be listed" with scenarios {
   with_range("brighten 25\n", [("a", "#"), ("b", "#"), ("locked/new/a", "c")], () => {
     file_details.chmod("photos/locked", 0x40)  // It can only be passed through.
-    expect run_command("look photos photos/locked/new --subfolders") == CommandResult {
+    expect run_command("look photos photos/locked/new --subfolders --replace") == CommandResult {
       exit_code: 1,
       stderr: not_replaced("photos/locked/new/a.ppm")
         + "adjust: photos/locked: access is denied\nadjust: wrote 1 of 2 pictures\n",
@@ -580,7 +580,7 @@ test "a second run replaces the first one's pictures, if it doesn't find them" w
   with_range("brighten 25\n", [("mugs/a", "#")], () => {
     out: Path = each("out", ".", "photos/.new")
     for (recipe_name, row) in [("look", "B"), ("empty", "#")] {
-      expect run_command("{recipe_name} photos {out} --subfolders")
+      expect run_command("{recipe_name} photos {out} --subfolders --replace")
         == CommandResult { stderr: "adjust: wrote 1 of 1 picture\n" }
       expect io.read_text("{out}/mugs/a.ppm") == drawn([row])
     }
@@ -645,20 +645,23 @@ test "workers that share folders never mix up pictures of one name" with scenari
 test "whatever fails, a picture in a new folder is whole or missing" with scenarios {
   with_shop(() => {
     write_file("one/mugs/blue/a.ppm", each(mug, vase))
-    check_all_or_nothing("look one out --subfolders")
+    check_all_or_nothing("look one out --subfolders --replace")
   })
 }
 
 test "two runs at once can make the same folders" with scenarios {
   with_shop(() => {
     write_file("one/mugs/blue/a.ppm", each(mug, vase))
-    check_concurrent("look one out --subfolders", "empty one out --subfolders")
+    check_concurrent("look one out --subfolders --replace", "empty one out --subfolders --replace")
   })
 }
 
 test "whatever fails, the originals in an OUT that's inside PHOTOS stay" with scenarios {
   with_range("brighten 25\n", [("a", "#"), ("mugs/blue/a", "c")], () => {
-    simulate(() => { _ = run_command("look photos photos/mugs/blue --subfolders") })
+    simulate(() => {
+      _ = run_command("look photos photos/mugs/blue --subfolders --replace")
+    })
+
     expect read_file("photos/mugs/blue/a.ppm") == drawn(["c"])
   })
 }
@@ -735,4 +738,46 @@ test "whatever fails, a picture that was in OUT is kept" with scenarios {
     simulate(() => { _ = run_command("look one out {option}") })
     expect read_file("out/mug.ppm") == "from an earlier run"
   })
+}
+
+test "a second run needs --replace, and then goes as the first did" with scenarios {
+  with_range("brighten 25\n", [("front", "a#"), ("side", "b#")], () => {
+    out = each("out", "photos/out")
+    first = run_command("look photos {out}")
+    after_first = everything()
+    write_file("{out}/side.ppm", "from an earlier run")
+    expect run_command("look photos {out}") == would_replace("{out}/front.ppm")
+    expect run_command("look photos {out} --replace") == first
+    expect everything() == after_first
+  })
+}
+
+test "the file that's named is the first in the list's order, even for a damaged picture"
+    with scenarios {
+  with_range("brighten 25\n", [("a", "#"), ("mugs", "#"), ("mugs/a", "#")], () => {
+    write_file("photos/mugs-old/a.ppm", "damaged")
+    for name in ["mugs/a", "mugs", "mugs-old/a"] {
+      write_file("out/{name}.ppm", "")
+      expect run_command("look photos out --subfolders") == would_replace("out/{name}.ppm")
+    }
+  })
+}
+
+test "only a file at a picture's path stops the run" with scenarios {
+  with_range("brighten 25\n", [("a", "#"), ("b", "#"), ("c", "#"), ("locked/a", "#")], () => {
+    file_details.chmod("photos/locked", 0)
+    write_file("out/a.ppm/keep", "")
+    write_file("out/locked", "")
+    file_details.make_symlink("locked", "out/b.ppm")
+    expect run_command("look photos out --subfolders {each("", "--replace")}") == CommandResult {
+      exit_code: 1,
+      stderr: "adjust: {io.error("out/a.ppm", :is_folder).unquoted()}\n"
+        + "adjust: {io.error("out/b.ppm", :link).unquoted()}\n"
+        + "adjust: photos/locked: access is denied\nadjust: wrote 1 of 3 pictures\n",
+    }
+  })
+}
+
+test "the help has --replace" with scenarios {
+  with_shop(() => { expect run_command("--help").stdout.contains("--replace ") })
 }

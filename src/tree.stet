@@ -1,6 +1,7 @@
 // Finds the pictures in PHOTOS, and makes way for them in OUT. A picture's name is its path under
 // either, such as mugs/blue/front.ppm.
 import io
+import system { FsError }
 
 // This tells a folder from any other, by whatever path it was reached.
 pub data FolderId { device: Int, inode: Int }
@@ -11,6 +12,7 @@ pub data Found {
   names: List<Text> = [],                 // The pictures and the unlisted subfolders, in order.
   unlisted: Map<Text, io.Error> = Map(),  // Why each of those subfolders couldn't be listed.
   folders: Set<FolderId> = Set(),         // The folders that hold the originals.
+  unchecked: Map<Text, FsError> = Map(),  // Pictures whose paths in OUT couldn't be looked up.
 }
 
 // Hidden files are left out, since a Mac puts a ._name.ppm beside each picture that it copies.
@@ -69,6 +71,23 @@ fn Found.add_unlisted(edit self, path: Str, take error: io.Error) {
 // Takes every file that's below the folder for an original.
 pub fn Found.protect(edit self, folder: io.Folder) {
   if folder.stat() is some(stat) { @folders.add(id_of(stat)) }
+}
+
+// Returns the first picture that has a file at its path in OUT. A folder or a link doesn't count,
+// since a save never replaces one. If a path can't be looked up, a file may be there, so that
+// picture is noted as one that mustn't be saved.
+pub fn Found.first_to_replace(edit self, out: io.Folder) -> Text? {
+  for name in @names {
+    if @unlisted.has(name) { continue }
+    stat = out.stat(name) catch error {
+      @unchecked[name] = error.reason
+      continue
+    }
+
+    if stat?.kind is some(:file) { return name }
+  }
+
+  none
 }
 
 pub type OriginalInTheWay {}

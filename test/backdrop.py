@@ -34,7 +34,7 @@ def check(width, drawing, *lines):
         Path("recipe").write_text(f"{line}\nbrighten 25\n")
 
         # It takes a second or two. Going over the picture for each turn would take hours.
-        command = [os.environ["PROGRAM"], "recipe", "photos", "out"]
+        command = [os.environ["PROGRAM"], "recipe", "photos", "out", "--replace"]
         done = subprocess.run(command, capture_output=True, text=True, timeout=300)
 
         # A development build's runtime adds lines of its own, about a task that holds its core.

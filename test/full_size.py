@@ -66,7 +66,7 @@ def model(recipe, strength, pixels):
 
 def run(recipe, photos, *options):
     Path("recipe").write_text("".join(f"{name} {amount}\n" for name, amount in recipe))
-    command = [os.environ["PROGRAM"], "recipe", photos, "out", *options]
+    command = [os.environ["PROGRAM"], "recipe", photos, "out", "--replace", *options]
     done = subprocess.run(command, capture_output=True, text=True)
     assert done.returncode == 0, done.stderr
     return done.stdout

@@ -37,8 +37,10 @@ mkdir soft hard
 ln -s ../photos/mug.ppm soft/mug.ppm
 ln photos/mug.ppm hard/mug.ppm
 expect_exit 1 "$PROGRAM" look photos soft
-expect_exit 1 "$PROGRAM" look soft photos
-expect_exit 0 "$PROGRAM" look photos hard
+expect_exit 1 "$PROGRAM" look soft photos --replace
+expect_exit 2 "$PROGRAM" look photos hard
+expect_text err 'adjust: hard/mug.ppm would be replaced'
+expect_exit 0 "$PROGRAM" look photos hard --replace
 cmp expected hard/mug.ppm
 cmp original photos/mug.ppm
 
