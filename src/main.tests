@@ -1,5 +1,6 @@
 // These tests run the real main on a simulated machine.
 import file_details
+import sim
 import server/scenarios {
   CommandResult, check_all_or_nothing, check_concurrent, read_file, read_file_bytes, run_command,
   write_file,
@@ -780,4 +781,76 @@ test "only a file at a picture's path stops the run" with scenarios {
 
 test "the help has --replace" with scenarios {
   with_shop(() => { expect run_command("--help").stdout.contains("--replace ") })
+}
+
+// A picture of one level, which takes several reads.
+fn plain_picture(is_text: Bool, comment: Str, level: u8) -> List<u8> {
+  if is_text {
+    concat(["P3 {comment}100 10 255\n", "{level} {level} {level}\n".repeat(1000)])
+  } else {
+    concat(["P6 {comment}100 40 255\n", List.filled(12_000, level)])
+  }
+}
+
+// Like `cp`, this empties the file and then fills it.
+fn copy_over(path: Path, contents: [u8]) {
+  file = io.open_to_write(path)
+  file.resize(0)
+  file.add(contents)
+}
+
+const most_operations = 60
+
+test "whenever a picture is retouched, what's saved is one whole version" with scenarios {
+  set_time_limit(120s)
+  with_shop(() => {
+    (recipe_text, is_text) = each(("", true), ("", false), ("backdrop 235", false))
+    comment = each("", "# retouched\n", "# retouched, twice over\n")
+    write_file("look", "brighten 25\n{recipe_text}")
+    write_file("one/a.ppm", plain_picture(is_text, "# retouched\n", 100))
+
+    operation = each(1..=most_operations)
+    (result, copied) = sim.pause_at_file_operation(
+      operation,
+      1m,
+      () => run_command("look one out"),
+      _ => copy_over("one/a.ppm", plain_picture(is_text, comment, 150)),
+    )
+
+    if operation == most_operations { expect copied is none }  // So none was left out.
+    expect result.exit_code == 0
+    expect read_file_bytes("out/a.ppm") == plain_picture(is_text, comment, 188)
+      or read_file_bytes("out/a.ppm") == plain_picture(is_text, "# retouched\n", 125)
+  })
+}
+
+test "a retouch that starts once a picture is open, and takes a while, is waited for"
+    with Fs, Disk, FileInfo, FileControl = system.FakeDisk.new() {
+  Fs.files["in/a.ppm"] = plain_picture(false, "", 100)
+  (before, retouched) = (io.open("in/a.ppm").stat(), plain_picture(false, "", 150))
+  batch = Batch {
+    recipe: recipe.parse("brighten 25\n{each("", "backdrop 235")}"),
+    allowance: 0,
+    photos: io.Folder.open_to_read("in"),
+    out: io.Folder.open_or_create("out"),
+    subfolders: false,
+    found: Found { names: ["a.ppm"] },
+  }
+
+  (file, writes) = (io.open_to_write("in/a.ppm"), each(2, 25))
+  _ = tasks.sleep(1s)
+  file.write_at(0, retouched[..retouched.size / writes])
+  Disk.stat_file.answer_next(:ok(before))
+  (outcomes, _) = tasks.all(
+    () => batch.adjust_all(),
+    () => {
+      for done in 2..=writes {
+        _ = tasks.sleep(200ms)
+        file.write_at(0, retouched[..retouched.size * done / writes])
+      }
+    },
+  )
+
+  expect outcomes is [:written(none, _)]
+  expect io.read("out/a.ppm") == plain_picture(false, "", 188)
 }

@@ -1,5 +1,9 @@
 #!/usr/bin/env python3
-"""A full-size picture that gets a longer version copied over it while it's read is read again."""
+"""A picture that's retouched while it's being read is read again, and its new version is saved.
+
+The simulated disk reads a whole file in one step, so only a real one can show this.
+"""
+import itertools
 import os
 import re
 import shutil
@@ -30,19 +34,21 @@ def stopped_while_reading(size):
     raise AssertionError("the run was never caught reading")
 
 
-def check(recipe, old, new, expected):
+def check(recipe, old, new, expected, mode="wb"):
     Path("look").write_text(recipe)
     Path("photos/a.ppm").write_bytes(old)
     process = stopped_while_reading(len(old))
     try:
-        Path("photos/a.ppm").write_bytes(new)
+        with open("photos/a.ppm", mode) as file:
+            file.write(new)
+            file.truncate()
         process.send_signal(signal.SIGCONT)
         _, messages = process.communicate(timeout=300)
     finally:
         process.kill()
     assert process.returncode == 0, messages
     is_new = Path("out/a.ppm").read_bytes() == expected
-    assert is_new, "it isn't the new version, adjusted"
+    assert is_new, f"it isn't the new version: {recipe!r}, {len(old)} to {len(new)} bytes, {mode}"
 
 
 def text(most, last):
@@ -55,9 +61,21 @@ def binary(comment, paper, product):
     return b"P6\n" + comment + b"4000 3000 255\n" + pixels
 
 
-os.mkdir("photos")
-check("brighten 25\n", text(100, 99), text(150, 149), text(188, 186))
+def plain(form, notes, level):
+    """Each note is as long as a text pixel, so that a mix of two versions can look sound."""
+    pixels = b"%d %d %d\n" % (level, level, level) if form == b"P3" else bytes([level]) * 12
+    return form + b"\n" + NOTE * notes + b"1000 %d 255\n" % HEIGHTS[form] + pixels * 1_000_000
 
-note = b"# retouched\n"
-studio = "backdrop 235\nbrighten 25\n"
-check(studio, binary(b"", 240, 100), binary(note, 245, 150), binary(note, 255, 188))
+
+NOTE = b"# retouched\n"
+HEIGHTS = {b"P3": 1000, b"P6": 4000}
+LOOK, STUDIO = "brighten 25\n", "backdrop 235\nbrighten 25\n"
+
+os.mkdir("photos")
+check(LOOK, text(100, 99), text(150, 149), text(188, 186))
+check(STUDIO, binary(b"", 240, 100), binary(NOTE, 245, 150), binary(NOTE, 255, 188))
+
+# Each way of reading meets a shorter, an equal and a longer version, copied or written in place.
+ways = [(LOOK, b"P3"), (LOOK, b"P6"), (STUDIO, b"P6")]
+for (recipe, form), notes, mode in itertools.product(ways, range(3), ["wb", "r+b"]):
+    check(recipe, plain(form, 1, 100), plain(form, notes, 150), plain(form, notes, 188), mode)
