@@ -29,6 +29,8 @@
     are never mixed up.
 12. Without `--subfolders`, no subfolder of PHOTOS is entered, and none is made in OUT.
 13. Without `--replace`, no picture that was there when the run began is replaced.
+14. A picture whose size or modification time changes while it's read is never saved as a mix of two
+    versions.
 
 ## Other rules that a user would notice
 - `.ppm` may be in capitals. Other names, and those that start with a dot, are passed over. It's an
@@ -55,9 +57,11 @@
   last sync, the new picture is there whole. It's still reported as failed, and isn't listed.
 - A new picture gets the system's usual permissions, or those of the file that it replaces, and not
   the original's.
-- A picture that's seen to change while it's being read is read again. A rewrite that keeps its size
-  and modification time may go unseen. The new picture can then mix old pixels with new, but it's
-  eased by the pixels that it was made of.
+- A picture that's seen to change while it's being read is read again, once it has stayed the same
+  for half a second. It fails if it goes on changing for 10 s, or changes during 20 readings.
+- A rewrite may go unseen if it keeps the picture's size and modification time, or if it pauses for
+  the whole of a reading. The new picture can then mix old pixels with new, but it's eased by the
+  pixels that it was made of.
 - A new picture keeps the original's form and header, which is all that comes before its first
   pixel, comments included. The text form is written one pixel to a line, without any comments that
   were among its pixels.

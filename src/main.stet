@@ -14,6 +14,7 @@ import ./highlights { Allowance, Easing }
 import ./pieces { Original }
 import ./ppm
 import ./recipe { Recipe }
+import ./steady
 import ./tree { Found, OriginalInTheWay }
 import ./whole
 
@@ -183,10 +184,15 @@ fn Batch.adjust_in_pieces(self, name: Str) -> Outcome? {
     survey_bytes = try Size.of(highlights.survey_bytes(@allowance, original.pixel_count()))
     _room = try runtime.reserve(survey_bytes)
     @make_way(name)
-    some(:written(original.adjust(@recipe.steps, @allowance, @out, name).easing, none))
+    {
+      some(:written(original.adjust(@recipe.steps, @allowance, @out, name).easing, none))
+    } catch io.Error { reason: :changed, .. } {
+      steady.wait(@photos, name)
+      none
+    }
   } catch e {
     match e {
-      io.Error(error) => if error.reason is :changed { none } else { :failed(error.unquoted()) }
+      io.Error(error) => :failed(error.unquoted())
       OriginalInTheWay(_) => @refuse_to_replace(name)
     }
   }
@@ -194,9 +200,9 @@ fn Batch.adjust_in_pieces(self, name: Str) -> Outcome? {
 
 fn Batch.adjust_whole(self, name: Str) -> Outcome {
   claim never panics
-  claim before io.Folder.read(folder, path) { identical(folder, @photos) and path == name }
+  claim before steady.read(folder, path) { identical(folder, @photos) and path == name }
   claim before whole.adjust(given, allowance, original) {
-    given == @recipe and allowance == @allowance and last io.Folder.read returned original
+    given == @recipe and allowance == @allowance and last steady.read returned original
   }
 
   claim before io.Folder.save(folder, path, bytes) {
@@ -217,7 +223,7 @@ fn Batch.adjust_whole(self, name: Str) -> Outcome {
   }
 
   {
-    adjusted = whole.adjust(@recipe, @allowance, @photos.read(name))
+    adjusted = whole.adjust(@recipe, @allowance, steady.read(@photos, name))
     @make_way(name)
     @out.save(name, adjusted.file)
     warning = adjusted.doubt.map(doubt => "{@photos.name_of(name)}: {doubt.message()}")
