@@ -17,7 +17,7 @@ def bytes_read(process):
 
 
 def stopped_while_reading(size):
-    """Starts a run, and stops it partway through its picture. It tries again if that's too late."""
+    """Starts a run, and stops it partway through a long file. It tries again if that's too late."""
     for _ in range(100):
         shutil.rmtree("out", ignore_errors=True)
         command = [os.environ["PROGRAM"], "look", "photos", "out"]
@@ -34,12 +34,12 @@ def stopped_while_reading(size):
     raise AssertionError("the run was never caught reading")
 
 
-def check(recipe, old, new, expected, mode="wb"):
+def check(recipe, old, new, expected, mode="wb", path="photos/a.ppm"):
     Path("look").write_text(recipe)
-    Path("photos/a.ppm").write_bytes(old)
+    Path(path).write_bytes(old)
     process = stopped_while_reading(len(old))
     try:
-        with open("photos/a.ppm", mode) as file:
+        with open(path, mode) as file:
             file.write(new)
             file.truncate()
         process.send_signal(signal.SIGCONT)
@@ -79,3 +79,8 @@ check(STUDIO, binary(b"", 240, 100), binary(NOTE, 245, 150), binary(NOTE, 255, 1
 ways = [(LOOK, b"P3"), (LOOK, b"P6"), (STUDIO, b"P6")]
 for (recipe, form), notes, mode in itertools.product(ways, range(3), ["wb", "r+b"]):
     check(recipe, plain(form, 1, 100), plain(form, notes, 150), plain(form, notes, 188), mode)
+
+# The recipe isn't mixed either. Its one step moves to the end, and mustn't be run twice.
+Path("photos/a.ppm").write_bytes(b"P6 1 1 255 ddd")
+step, notes = LOOK.encode(), NOTE * 1_000_000
+check("", step + notes, NOTE + notes + step, b"P6 1 1 255 }}}", path="look")
