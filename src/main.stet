@@ -67,11 +67,20 @@ const some_failed_code = 1
 const cannot_start_code = 2
 
 fn read_recipe(file: cli.File) -> Recipe {
-  claim before io.read_text(path) { path == file.path() }
-  claim before recipe.parse(parsed) { last io.read_text returned parsed }
+  claim before io.open(path) { path == file.path() }
+  claim before io.File.read_all(source) {
+    any io.open returned opened { identical(opened, source) }
+  }
+
+  claim before recipe.parse(parsed) {
+    last io.File.read_all returned bytes and bytes.utf8() == parsed
+  }
+
   claim if succeeds { last recipe.parse returned answer and answer == result }
 
-  text = io.read_text(file.path())
+  // `io.read_text` would take a file that has grown to have been appended to.
+  contents = io.open(file.path()).read_all()
+  text = contents.utf8() else fail io.error(file.path(), :not_utf8)
   recipe.parse(text) catch line {
     fail CannotStart { message: "{file.text()}, line {line.number}: {line.problem.message}" }
   }

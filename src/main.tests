@@ -116,6 +116,9 @@ test "a run that can't start says why, and writes nothing" with scenarios {
   with_shop(() => {
     write_file("typo", "warm 5\nmute lots")
     write_file("jpegs/mug.jpg", "")
+    write_file("utf16", [0xff, 0xfe])
+    expect run_command("utf16 in out") == refused("utf16: it isn't UTF-8 text")
+    expect run_command("jpegs in out") == refused("jpegs: it's a folder")
     expect run_command("typo in out")
       == refused("typo, line 2: the amount has to be a whole number from 0 to 100")
     expect run_command("lost in out") == refused("lost: no such file or folder")
