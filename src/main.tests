@@ -857,3 +857,18 @@ test "a retouch that starts once a picture is open, and takes a while, is waited
   expect outcomes is [:written(none, _)]
   expect io.read("out/a.ppm") == plain_picture(false, "", 188)
 }
+
+const out_inside = "with --subfolders, OUT can't be inside PHOTOS"
+
+test "with subfolders, an OUT inside PHOTOS is refused" with scenarios {
+  with_range("brighten 25\n", [("back", "b#"), ("front", "a#"), ("mugs/front", ".#")], () => {
+    before = everything()
+    expect run_command("look photos photos/new --subfolders {each("", "--replace")}")
+      == refused(out_inside)
+    expect everything() == before
+    expect run_command("look photos photos-new --subfolders") == CommandResult {
+      stdout: eased("back.ppm", 73, 1) + eased("front.ppm", 58, 1) + eased("mugs/front.ppm", 24, 1),
+      stderr: "adjust: wrote 3 of 3 pictures\n",
+    }
+  })
+}
