@@ -872,3 +872,34 @@ test "with subfolders, an OUT inside PHOTOS is refused" with scenarios {
     }
   })
 }
+
+// The ways to name a folder that's there, and one that's missing.
+table Route | start: Str | end: Str {
+  direct    | ""         | ""
+  dotted    | "in/../"   | "/."
+  linked    | "here/"    | ""
+  missing   | ""         | "/new/spring"
+  both      | "here/"    | "/.new"
+}
+
+test "with subfolders, a run is refused just if its results would be among its originals"
+    with scenarios {
+  set_time_limit(120s)
+  (photos, out, route) = (each(Place.top, :mugs), each(Place.all), each(Route.all))
+  with_shop(() => {
+    for place in Place.all { write_file("{place.path}/front.ppm", mug) }
+    file_details.make_symlink(".", "here")
+
+    before = everything()
+    command = "look {photos.path} {route.start}{out.path}{route.end} --subfolders"
+    result = run_command("{command} {each("", "--replace")}")
+    if photos == out and route is :direct | :dotted | :linked {
+      expect result == refused("PHOTOS and OUT are one folder, so the originals would be lost")
+    } else {
+      is_inside = "{out.path}/".starts_with("{photos.path}/")
+      expect (result == refused(out_inside)) == is_inside
+    }
+
+    expect (everything() == before) == (result.exit_code == 2)
+  })
+}
