@@ -1,12 +1,9 @@
 # Notes
 
 ## Open questions
-- With `--subfolders`, should an OUT that's inside PHOTOS be passed over, or refused? Today it's
-  searched like any other subfolder, since an earlier run's pictures can't be told from originals.
-  So a second run won't replace them (rule 6), and adjusts them again, one folder further down.
-- Should two paths that differ only in capitals, such as `Mugs/a.ppm` and `mugs/a.ppm`, be refused
-  when OUT is on a disk that can't tell them apart? Today one replaces the other there, and both
-  count as written, as `A.ppm` and `a.ppm` always have.
+- With `--subfolders` and PHOTOS inside OUT, should a picture whose path under OUT leads back into
+  PHOTOS be refused? `adjust look photos . --subfolders` saves `photos/photos/a.ppm` as
+  `photos/a.ppm` if that name is free, and the next run takes it for an original.
 
 ## Rules that must always hold
 1. An empty recipe gives me every pixel back unchanged. One with a `backdrop` line isn't empty.
@@ -42,15 +39,16 @@
 - Without `--replace`, a picture fails if its path in OUT couldn't be looked up at the start, since a
   file may be there. A pipe or a device at that path fails it too, and doesn't stop the run.
 - With `--subfolders --replace`, a picture fails if an original is at its path under OUT, which can
-  happen when one of PHOTOS and OUT is inside the other. Files in a hidden folder aren't originals.
-  But if a subfolder couldn't be listed, every file in an OUT that's inside PHOTOS is taken for one.
+  happen when PHOTOS is inside OUT.
 - A folder under OUT is made only when a picture is about to be saved there. It stays if that save
   fails.
 - A subfolder that can't be listed is named in order among the failures, and so is a name whose kind
   can't be found out. Neither counts as a picture. The exit code is then 1, even if no pictures were
   found, since some may be in there.
 - A picture that's a symbolic link, in PHOTOS or in OUT, is reported and not followed.
-- OUT is made if it's missing. It can't be the same folder as PHOTOS.
+- OUT is made if it's missing. It can't be the same folder as PHOTOS. That refusal, and the one for
+  an OUT inside PHOTOS, come before the one that asks for `--replace`.
+- An OUT that's a link to a missing folder is refused as missing, wherever the link points.
 - A picture that runs out of memory is tried again by itself. If it still doesn't fit, it's reported
   like any other that fails. Each time, the runtime prints some lines of its own on standard error.
 - A picture that fails leaves any earlier version of it in OUT. But if the disk fails at the save's

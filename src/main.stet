@@ -86,6 +86,13 @@ fn read_recipe(file: cli.File) -> Recipe {
   }
 }
 
+fn is_inside(out: cli.File, photos: cli.File) -> Bool {
+  // `io.is_within` fails for a missing folder that's written as `new/.`, but not as `new/./`.
+  given = out.setting()
+  name: system.Setting = if given.ends_with("/.") { "{given}/" } else { given }
+  io.is_within("{name}", photos.path()) and not io.is_same_file(photos.path(), out.path())
+}
+
 fn prepare(options: Options) -> Batch {
   // The batch's two folders are the ones that were named, and were found to differ.
   spec photos_path = options.photos.path()
@@ -116,15 +123,15 @@ fn prepare(options: Options) -> Batch {
     fail CannotStart { message: "{photos.name} has no .ppm pictures" }
   }
 
+  // This comes before OUT is made, so that a refusal leaves no folder.
+  if options.subfolders and is_inside(options.out, options.photos) {
+    fail CannotStart { message: "with --subfolders, OUT can't be inside PHOTOS" }
+  }
+
   // This is asked once OUT exists, since a path such as new/../photos leads nowhere until then.
   out = io.Folder.open_or_create(options.out.path())
   if io.is_same_file(options.photos.path(), options.out.path()) {
     fail CannotStart { message: "PHOTOS and OUT are one folder, so the originals would be lost" }
-  }
-
-  // OUT may be among the originals that the search couldn't reach.
-  if not found.unlisted.is_empty() and io.is_within(options.out.path(), options.photos.path()) {
-    found.protect(out)
   }
 
   if not options.replace and found.first_to_replace(out) is some(name) {

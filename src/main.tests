@@ -543,6 +543,8 @@ test "a subfolder that can't be listed is named, and isn't counted" with scenari
   })
 }
 
+const out_inside = "with --subfolders, OUT can't be inside PHOTOS"
+
 fn not_replaced(path: Str) -> Text {
   "adjust: {path}: it's one of the originals, so it can't be replaced\n"
 }
@@ -557,10 +559,7 @@ test "no original is replaced, though one of PHOTOS and OUT is inside the other"
       stderr: not_replaced("photos/b.ppm") + "adjust: wrote 3 of 4 pictures\n",
     }
 
-    expect run_command("look photos photos/new --subfolders --replace") == CommandResult {
-      exit_code: 1,
-      stderr: not_replaced("photos/new/a.ppm") + "adjust: wrote 3 of 4 pictures\n",
-    }
+    expect run_command("look photos photos/new --subfolders --replace") == refused(out_inside)
 
     photos = io.Folder.open_to_read("photos")
     expect names.all(name => photos.read_text(name) == original)
@@ -570,19 +569,15 @@ test "no original is replaced, though one of PHOTOS and OUT is inside the other"
 test "nor is one that's hidden from the search by a subfolder that can't be listed" with scenarios {
   with_range("brighten 25\n", [("a", "#"), ("b", "#"), ("locked/new/a", "c")], () => {
     file_details.chmod("photos/locked", 0x40)  // It can only be passed through.
-    expect run_command("look photos photos/locked/new --subfolders --replace") == CommandResult {
-      exit_code: 1,
-      stderr: not_replaced("photos/locked/new/a.ppm")
-        + "adjust: photos/locked: access is denied\nadjust: wrote 1 of 2 pictures\n",
-    }
-
+    expect run_command("look photos photos/locked/new --subfolders --replace")
+      == refused(out_inside)
     expect read_file("photos/locked/new/a.ppm") == drawn(["c"])
   })
 }
 
 test "a second run replaces the first one's pictures, if it doesn't find them" with scenarios {
   with_range("brighten 25\n", [("mugs/a", "#")], () => {
-    out: Path = each("out", ".", "photos/.new")
+    out: Path = each("out", ".")
     for (recipe_name, row) in [("look", "B"), ("empty", "#")] {
       expect run_command("{recipe_name} photos {out} --subfolders --replace")
         == CommandResult { stderr: "adjust: wrote 1 of 1 picture\n" }
@@ -667,6 +662,13 @@ test "whatever fails, the originals in an OUT that's inside PHOTOS stay" with sc
     })
 
     expect read_file("photos/mugs/blue/a.ppm") == drawn(["c"])
+  })
+}
+
+test "so do those in a PHOTOS that's inside OUT" with scenarios {
+  with_range("brighten 25\n", [("a", "c"), ("photos/a", "#")], () => {
+    simulate(() => { _ = run_command("look photos . --subfolders --replace") })
+    expect read_file("photos/a.ppm") == drawn(["c"])
   })
 }
 
@@ -857,8 +859,6 @@ test "a retouch that starts once a picture is open, and takes a while, is waited
   expect outcomes is [:written(none, _)]
   expect io.read("out/a.ppm") == plain_picture(false, "", 188)
 }
-
-const out_inside = "with --subfolders, OUT can't be inside PHOTOS"
 
 test "with subfolders, an OUT inside PHOTOS is refused" with scenarios {
   with_range("brighten 25\n", [("back", "b#"), ("front", "a#"), ("mugs/front", ".#")], () => {

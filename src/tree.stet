@@ -30,7 +30,7 @@ pub fn search_top(photos: io.Folder) -> Found {
 // whole folder if one name in it can't be looked up.
 pub fn search_all(photos: io.Folder) -> Found {
   var found = Found {}
-  found.protect(photos)
+  if photos.stat() is some(stat) { found.folders.add(id_of(stat)) }
   var waiting = found.search(photos, "")
   while waiting.pop() is some(folder) {
     waiting.append(found.search(photos, folder)) catch error { found.add_unlisted(folder, error) }
@@ -68,11 +68,6 @@ fn Found.add_unlisted(edit self, path: Str, take error: io.Error) {
   @unlisted[path] = error
 }
 
-// Takes every file that's below the folder for an original.
-pub fn Found.protect(edit self, folder: io.Folder) {
-  if folder.stat() is some(stat) { @folders.add(id_of(stat)) }
-}
-
 // Returns the first picture that has a file at its path in OUT. A folder or a link doesn't count,
 // since a save never replaces one. If a path can't be looked up, a file may be there, so that
 // picture is noted as one that mustn't be saved.
@@ -92,8 +87,8 @@ pub fn Found.first_to_replace(edit self, out: io.Folder) -> Text? {
 
 pub type OriginalInTheWay {}
 
-// Makes the folder that a picture is about to be saved in. If one of PHOTOS and OUT is inside the
-// other, an original may be at the picture's path, and then this fails.
+// Makes the folder that a picture is about to be saved in. If PHOTOS is inside OUT, an original may
+// be at the picture's path, and then this fails.
 pub fn Found.make_way(self, out: io.Folder, name: Str) {
   claim before io.Folder.make_folders(parent, path) {
     identical(parent, out) and name.starts_with("{path}/")

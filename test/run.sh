@@ -33,6 +33,16 @@ expect_exit 2 "$PROGRAM" look photos alias
 expect_text err 'the originals would be lost'
 expect_exit 2 "$PROGRAM" look photos missing/../photos
 
+# With --subfolders, no such path leads into PHOTOS either, and none that leads elsewhere is refused.
+for inside in photos/.new photos/new/. alias/new/spring "$PWD/new/../photos/out"; do
+  expect_exit 2 "$PROGRAM" look photos "$inside" --subfolders
+  expect_text err "adjust: with --subfolders, OUT can't be inside PHOTOS"
+done
+ln -s photos/out dangling
+expect_exit 2 "$PROGRAM" look photos dangling --subfolders
+[ "$(ls -A photos)" = mug.ppm ]
+expect_exit 0 "$PROGRAM" look alias photos/../photos-new/spring/. --subfolders
+
 mkdir soft hard
 ln -s ../photos/mug.ppm soft/mug.ppm
 ln photos/mug.ppm hard/mug.ppm
