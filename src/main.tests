@@ -903,3 +903,12 @@ test "with subfolders, a run is refused just if its results would be among its o
     expect (everything() == before) == (result.exit_code == 2)
   })
 }
+
+test "a misspelled first word is blamed, and not the number after it" with scenarios {
+  with_range("brighten 25\nbackdorp 235\n", [("front", "a#")], () => {
+    words = "brighten, darken, warm, cool, contrast, soften, mute or backdrop"
+    expect run_command("look photos out")
+      == refused("look, line 2: the first word has to be {words}")
+    expect not io.exists("out")
+  })
+}
