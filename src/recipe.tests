@@ -94,3 +94,29 @@ test "a second backdrop line is a mistake, even if it's the same" {
     problem: :second_backdrop,
   }
 }
+
+table Word | text: Str    | is_known: Bool {
+  tone     | "Brighten"   | true
+  mute     | "MUTE"       | true
+  backdrop | "backdrop"   | true
+  typo     | "backdorp"   | false
+  joined   | "warm5"      | false
+  place    | "everywhere" | false
+  amount   | "25%"        | false
+  level    | "235"        | false
+}
+
+test "the first word is blamed just if it's unknown, whatever follows" (
+  first: Word,
+  rest: List<Word>,
+) {
+  line = ([first] + rest).map(word => word.text).join(" ")
+  is_blamed = {
+    _ = parse(each("", "backdrop 240\n") + line)
+    false
+  } catch invalid {
+    invalid.problem is :unknown_step
+  }
+
+  expect is_blamed == not first.is_known
+}
