@@ -7,7 +7,7 @@ pub data Recipe { steps: List<Step> = [], backdrop: Backdrop? = none }
 
 pub table Problem | message: Str {
   not_a_step      | "expected a step and an amount, such as 'brighten 20'"
-  unknown_step    | "the steps are brighten, darken, warm, cool, contrast, soften and mute"
+  unknown_step    | "the first word has to be brighten, darken, warm, cool, contrast, soften, mute or backdrop"
   bad_amount      | "the amount has to be a whole number from 0 to 100"
   not_a_backdrop  | "expected 'backdrop LEVEL' or 'backdrop LEVEL everywhere'"
   bad_level       | "the level has to be a whole number from 1 to 255"
@@ -16,16 +16,12 @@ pub table Problem | message: Str {
 
 pub data InvalidLine { number: Int, problem: Problem }
 
-fn parse_step(words: [Str]) -> Step {
-  [name, digits] = words else fail Problem.not_a_step
+fn parse_amount(words: [Str]) -> Percent {
+  [digits] = words else fail Problem.not_a_step
   number = digits.trim_suffix("%").parse_digits(10) else fail Problem.bad_amount
-  amount = Percent.of(number) else fail Problem.bad_amount
-  lower_name = name.lower_ascii()
-  if lower_name == "mute" { return :mute(amount) }
-  :tone(Tone.from_name(lower_name) else fail Problem.unknown_step, amount)
+  Percent.of(number) else fail Problem.bad_amount
 }
 
-// `words` are the ones after "backdrop".
 fn parse_backdrop(words: [Str]) -> Backdrop {
   is_everywhere = match words {
     [_] => false
@@ -37,12 +33,17 @@ fn parse_backdrop(words: [Str]) -> Backdrop {
   Backdrop { level: Level.of(number) else fail Problem.bad_level, is_everywhere }
 }
 
-fn Recipe.add_line(edit self, words: [Str]) {
-  if words.first() is some(first) and first.equals_no_case_ascii("backdrop") {
+// The first word is judged first, since it says what the rest should be.
+fn Recipe.add_line(edit self, first: Str, rest: [Str]) {
+  name = first.lower_ascii()
+  if name == "backdrop" {
     if @backdrop is not none { fail Problem.second_backdrop }
-    @backdrop = parse_backdrop(words[1..])
+    @backdrop = parse_backdrop(rest)
+  } else if name == "mute" {
+    @steps.push(:mute(parse_amount(rest)))
   } else {
-    @steps.push(parse_step(words))
+    tone = Tone.from_name(name) else fail Problem.unknown_step
+    @steps.push(:tone(tone, parse_amount(rest)))
   }
 }
 
@@ -62,7 +63,8 @@ pub fn parse(text: Str) -> Recipe {
   for index, line in with_line_feeds(text).lines() {
     (content, _) = line.cut('#')
     if content.is_blank() { continue }
-    recipe.add_line(content.words().list()) catch problem {
+    words = content.words().list()
+    recipe.add_line(words[0], words[1..]) catch problem {
       fail InvalidLine { number: index + 1, problem }
     }
   }

@@ -4,7 +4,7 @@ test "comments, blank lines, capitals and percent signs" {
 }
 
 test "a recipe may be empty" {
-  expect parse(each("", "\n \n", "# nothing yet")) == Recipe {}
+  expect parse(each("", "\n \n", "\u{a0}\u{200b}", "# nothing yet")) == Recipe {}
 }
 
 // Whatever an editor may show as the end of a line.
