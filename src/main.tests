@@ -912,3 +912,17 @@ test "a misspelled first word is blamed, and not the number after it" with scena
     expect not io.exists("out")
   })
 }
+
+// Ten folders of 99 letters. That's past the 1,000 bytes at which a log cuts a text off.
+fn deep() -> Text { List.filled(10, "d".repeat(99)).join("/") }
+
+test "a failure at a long path says which picture failed" with scenarios {
+  with_range("brighten 25\n", [("{deep()}/blue/front", "#"), ("{deep()}/red/front", "#")], () => {
+    write_file("out/{deep()}/red", "a note\n")
+    expect run_command("look photos out --subfolders") == CommandResult {
+      exit_code: 1,
+      stderr: "adjust: out/{deep()}/red/front.ppm: it isn't a folder\n"
+        + "adjust: wrote 1 of 2 pictures\n",
+    }
+  })
+}
