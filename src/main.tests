@@ -926,3 +926,89 @@ test "a failure at a long path says which picture failed" with scenarios {
     }
   })
 }
+
+// The folder that has the trouble, which is also the one that's named in the message.
+table Trouble    | folder: Str {
+  damaged        | "photos"
+  all_backdrop   | "photos"
+  unreadable     | "photos"
+  is_link        | "photos"
+  folder_in_way  | "out"
+  link_in_way    | "out"
+  file_for_shelf | "out"
+  link_for_shelf | "out"
+  shut_shelf     | "out"
+}
+
+test "whatever the trouble and however long the path, a failure names its picture in full"
+    with scenarios {
+  set_time_limit(120s)
+  (trouble, shelf) = (each(Trouble.all), each("mugs", deep(), "{deep()}/{deep()}/{deep()}"))
+  picture = "{shelf}/red/a.ppm"
+  with_shop(() => {
+    write_file("photos/{picture}", each(mug, vase))
+    (photos, out) = (io.Folder.open_to_edit("photos"), io.Folder.open_or_create("out"))
+    out.make_folders(shelf)
+    match trouble {
+      :damaged => photos.save(picture, "P6")
+      :all_backdrop => {
+        write_file("look", "backdrop 1")
+        photos.save(picture, vase)
+      }
+      :unreadable => file_details.chmod(system.any_path("photos/{picture}"), 0)
+      :is_link => {
+        photos.remove(picture)
+        file_details.make_symlink("b.ppm", system.any_path("photos/{picture}"))
+      }
+      :folder_in_way => out.make_folders(picture)
+      :link_in_way => {
+        out.make_folders("{shelf}/red")
+        file_details.make_symlink("b.ppm", system.any_path("out/{picture}"))
+      }
+      :file_for_shelf => out.save("{shelf}/red", "a note")
+      :link_for_shelf => file_details.make_symlink(".", system.any_path("out/{shelf}/red"))
+      :shut_shelf => file_details.chmod(system.any_path("out/{shelf}"), 0x140)
+    }
+
+    result = run_command("look photos out --subfolders {each("", "--replace")}")
+    expect result.exit_code == 1
+    expect result.stderr.starts_with("adjust: {trouble.folder}/{picture}: ")
+  })
+}
+
+test "so it does if a folder on the way is swapped for a link, at any moment" with scenarios {
+  set_time_limit(120s)
+  with_shop(() => {
+    write_file("photos/mugs/red/a.ppm", each(mug, vase))
+    io.make_folders("out/mugs/red")
+    (folder, operation) = (each("photos", "out"), each(1..=most_operations))
+    (result, swapped) = sim.pause_at_file_operation(
+      operation,
+      1m,
+      () => run_command("look photos out --subfolders"),
+      _ => {
+        io.rename("./{folder}/mugs", "moved")
+        file_details.make_symlink("../moved", "./{folder}/mugs")
+      },
+    )
+
+    if operation == most_operations { expect swapped is none }  // So none was left out.
+    if result.stderr.ends_with("wrote 0 of 1 picture\n") {
+      expect result.stderr.starts_with("adjust: {folder}/mugs/red/a.ppm: ")
+    }
+  })
+}
+
+test "the other messages have their whole paths too" with scenarios {
+  with_range("brighten 25\n", [("{deep()}/locked/a", "#")], () => {
+    expect run_command("{deep()} photos out") == refused("{deep()}: no such file or folder")
+    expect run_command("look {deep()} out") == refused("{deep()}: no such file or folder")
+
+    write_file("{deep()}/note", "")
+    expect run_command("look in {deep()}/note") == refused("{deep()}/note: it isn't a folder")
+
+    file_details.chmod(system.any_path("photos/{deep()}/locked"), 0)
+    expect run_command("look photos out --subfolders").stderr
+      == "adjust: photos/{deep()}/locked: access is denied\nadjust: wrote 0 of 0 pictures\n"
+  })
+}
