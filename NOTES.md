@@ -28,6 +28,7 @@
 13. Without `--replace`, no picture that was there when the run began is replaced.
 14. A picture whose size or modification time changes while it's read is never saved as a mix of two
     versions.
+15. Every failure names its picture in full.
 
 ## Other rules that a user would notice
 - `.ppm` may be in capitals. Other names, and those that start with a dot, are passed over. It's an

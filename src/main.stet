@@ -166,6 +166,16 @@ spec fn Batch.has_made_way(self, name: Str) -> Bool {
     }
 }
 
+// The error's own text won't do, since it cuts a long path off.
+fn describe(error: io.Error) -> Text { "{error.path}: {error.reason}" }
+
+// The error may name a link that's on the way to the picture, in PHOTOS or in OUT.
+fn Batch.failed_by(self, name: Str, error: io.Error) -> Outcome {
+  paths = [@photos.name_of(name), @out.name_of(name)]
+  path = paths.first_where(picture => picture.starts_with("{error.path}/")) else error.path
+  :failed(describe(io.Error { ..error, path }))
+}
+
 fn Batch.refuse_to_replace(self, name: Str) -> Outcome {
   :failed("{@out.name_of(name)}: it's one of the originals, so it can't be replaced")
 }
@@ -208,7 +218,7 @@ fn Batch.adjust_in_pieces(self, name: Str) -> Outcome? {
     }
   } catch e {
     match e {
-      io.Error(error) => :failed(error.unquoted())
+      io.Error(error) => @failed_by(name, error)
       OriginalInTheWay(_) => @refuse_to_replace(name)
     }
   }
@@ -246,7 +256,7 @@ fn Batch.adjust_whole(self, name: Str) -> Outcome {
     :written(adjusted.easing, warning)
   } catch e {
     match e {
-      io.Error(error) => :failed(error.unquoted())
+      io.Error(error) => @failed_by(name, error)
       ppm.Problem(problem) => :failed("{@photos.name_of(name)}: {problem.message}")
       NoProduct(_) => :failed("{@photos.name_of(name)}: the whole picture is backdrop")
       OriginalInTheWay(_) => @refuse_to_replace(name)
@@ -270,7 +280,7 @@ fn Batch.adjust_alone(self, name: Str) -> Outcome {
 
 // Returns none if the name is a picture's.
 fn Batch.as_unlisted(self, name: Str) -> Outcome? {
-  :unlisted((try @found.unlisted.get(name)).unquoted())
+  :unlisted(describe(try @found.unlisted.get(name)))
 }
 
 // Hands each picture to one worker, and keeps what became of it.
@@ -401,7 +411,7 @@ fn main() -> u8 {
   options = cli.read<Options>("adjust") catch e { return cli.report(e) }
   batch = prepare(options) catch e {
     match e {
-      io.Error(error) => print_message(error.unquoted())
+      io.Error(error) => print_message(describe(error))
       CannotStart(refusal) => print_message(refusal.message)
     }
 
