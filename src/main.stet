@@ -107,6 +107,15 @@ fn prepare(options: Options) -> Batch {
       and last io.is_same_file(photos_path, out_path) returned false
   }
 
+  claim if succeeds and not options.replace { result.found.has_checked(result.out) }
+  claim before io.Folder.open_or_create(_) {
+    if options.subfolders {
+      any is_inside(inner, outer) returned false {
+        identical(inner, options.out) and identical(outer, options.photos)
+      }
+    }
+  }
+
   claim if succeeds { result.allowance == options.allowance }
   claim if succeeds { result.subfolders == options.subfolders }
   claim if not options.subfolders { tree.search_all never called }
@@ -160,10 +169,11 @@ fn Batch.make_way(self, name: Str) {
 }
 
 spec fn Batch.has_made_way(self, name: Str) -> Bool {
-  not @subfolders
-    or any Found.make_way(found, folder, path) returned _ {
-      identical(found, @found) and identical(folder, @out) and path == name
-    }
+  not @found.unchecked.has(name)
+    and (not @subfolders
+      or any Found.make_way(found, folder, path) returned _ {
+        identical(found, @found) and identical(folder, @out) and path == name
+      })
 }
 
 // The error's own text won't do, since it cuts a long path off.

@@ -23,6 +23,11 @@ pub fn wait(folder: io.Folder, name: Str) {
 // Fails with :changed if the file's size or modification time changes meanwhile. `io.Folder.read`
 // won't do, since it takes a file that has grown to have been appended to.
 fn read_once(file: io.File) -> List<u8> {
+  claim never uses files except [files.read]
+  claim every held: List<u8> {
+    if succeeds and io.holds(file.name, held) { result == held }
+  }
+
   file.fail_if_changed(() => {
     var contents = List.filled(file.size(), u8(0))
     if file.read_at(0, edit contents) < contents.size { fail file.error(:changed) }

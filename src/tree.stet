@@ -68,10 +68,27 @@ fn Found.add_unlisted(edit self, path: Str, take error: io.Error) {
   @unlisted[path] = error
 }
 
+// Whether each picture's path in OUT was seen to hold no file, or else was noted as unchecked.
+pub spec fn Found.has_checked(self, out: io.Folder) -> Bool {
+  every name in @names {
+    @unlisted.has(name) or @unchecked.has(name) or any io.Folder.stat(folder, path) returned stat {
+      identical(folder, out) and path == name and stat?.kind is not some(:file)
+    }
+  }
+}
+
 // Returns the first picture that has a file at its path in OUT. A folder or a link doesn't count,
 // since a save never replaces one. If a path can't be looked up, a file may be there, so that
 // picture is noted as one that mustn't be saved.
 pub fn Found.first_to_replace(edit self, out: io.Folder) -> Text? {
+  claim @names == old @names and identical(@unlisted, old @unlisted)
+  claim if result is none { @has_checked(out) }
+  claim if result is some(first) {
+    @names.has(first) and any io.Folder.stat(folder, path) returned stat {
+      identical(folder, out) and path == first and stat?.kind is some(:file)
+    }
+  }
+
   for name in @names {
     if @unlisted.has(name) { continue }
     stat = out.stat(name) catch error {
