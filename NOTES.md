@@ -37,8 +37,8 @@
   picture that fails.
 - A symbolic link to a folder isn't entered. In PHOTOS it's passed over, unless its name makes it a
   picture. In OUT, the pictures that would be saved through it fail.
-- Without `--replace`, a picture fails if its path in OUT couldn't be looked up at the start, since a
-  file may be there. A pipe or a device at that path fails it too, and doesn't stop the run.
+- Without `--replace`, a picture fails if its path in OUT couldn't be looked up at the start, since
+  a file may be there. A pipe or a device at that path fails it too, and doesn't stop the run.
 - With `--subfolders --replace`, a picture fails if an original is at its path under OUT, which can
   happen when PHOTOS is inside OUT.
 - A folder under OUT is made only when a picture is about to be saved there. It stays if that save
@@ -69,7 +69,8 @@
 - A file with anything after its last pixel, such as a second picture, is refused. The text form may
   end with spaces and comments.
 - A step's name may be in capitals, and its amount may end with `%`. A mistake in the recipe stops
-  the run before anything is written.
+  the run before anything is written. An unknown first word is named as the mistake, whatever
+  follows it.
 - A recipe's lines may end with LF, CR LF, CR, or any other of Unicode's line breaks.
 - The allowance has up to four decimal places, and rounds down to whole pixels.
 - The list is printed in order of the whole path under PHOTOS, once the whole batch is done.
