@@ -58,9 +58,9 @@
   the original's.
 - A picture that's seen to change while it's being read is read again, once it has stayed the same
   for half a second. It fails if it goes on changing for 10 s, or changes during 20 readings.
-- A rewrite may go unseen if it keeps the picture's size and modification time, or if it pauses for
-  the whole of a reading. The new picture can then mix old pixels with new, but it's eased by the
-  pixels that it was made of.
+- A rewrite may go unseen if it keeps the picture's size and modification time, or if it's paused
+  for the whole of a reading. One that stalls for over half a second is taken to be finished. The
+  new picture can then mix old pixels with new, but it's eased by the pixels that it was made of.
 - A new picture keeps the original's form and header, which is all that comes before its first
   pixel, comments included. The text form is written one pixel to a line, without any comments that
   were among its pixels.

@@ -33,7 +33,7 @@ expect_exit 2 "$PROGRAM" look photos alias
 expect_text err 'the originals would be lost'
 expect_exit 2 "$PROGRAM" look photos missing/../photos
 
-# With --subfolders, no such path leads into PHOTOS either, and none that leads elsewhere is refused.
+# With --subfolders, an OUT inside PHOTOS is refused by any path, and one that is beside it is not.
 for inside in photos/.new photos/new/. alias/new/spring "$PWD/new/../photos/out"; do
   expect_exit 2 "$PROGRAM" look photos "$inside" --subfolders
   expect_text err "adjust: with --subfolders, OUT can't be inside PHOTOS"
