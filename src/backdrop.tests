@@ -101,7 +101,7 @@ test "any speckle gets the model's backdrop" (
   expect_model_answer(backdrop, width, height, pixels)
 }
 
-// With two pixels in five dark, the light ones only just join up, in long and winding paths.
+// With two pixels in five dark, the light ones only just join up, by long and winding walks.
 test "so does a maze, however its rows fall across the words" {
   width = each(2, 3, 7, 31, 63, 64, 65, 127, 128, 129)
   expect_model_answer(paper, width, 40, speckle(235, width * 40, each(2, 40), 1))

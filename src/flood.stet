@@ -2,7 +2,7 @@
 //
 // A word is only visited again once it has gained a pixel, and it waits in the list only once. So
 // the time and the memory are proportional to the picture's size, whatever its shapes.
-part proofs/paths
+part proofs/walks
 
 import masks
 import ./stencil { Stencil, has, word_pixels }

@@ -1,14 +1,15 @@
 // Decides how much of a recipe's brightening a picture can take.
 //
-// A pixel is burned if it ends up pure white, and wouldn't with no brightening. So a backdrop that
-// was white already doesn't count, and nor does white that's the work of other steps.
+// A pixel is burned if it ends up pure white, and wouldn't with no brightening. So paper that was
+// white already doesn't count, and nor does white that's the work of other steps.
 part proofs/burning
 
 import ./merge { Pass, after_passes }
 import ./steps { Pixel, Step, Strength, after_steps, full_strength, is_no_darker, pixels_of, white }
 import ./vector { Marks, Range, block_bytes }
 
-// The percentage of a picture's pixels that may be burned.
+// The percentage of the product's pixels that may be burned. With no backdrop line, the whole
+// picture is the product.
 pub type Allowance = Decimal(4) where 0 <= it <= 100
 
 pub fn allowed_pixels(allowance: Allowance, pixel_count: Size) -> Size {
@@ -190,7 +191,7 @@ pub proof fn eased_picture_is_unharmed(
   claim (pixels_of(after).count(pixel => pixel == white) - white_anyway) * 1_000_000
     <= before.size / 3 * allowance.units
 
-  // A white backdrop stays white.
+  // What was white stays white.
   claim every index in 0..before.size / 3 {
     if pixels_of(before)[index] == white { pixels_of(after)[index] == white }
   }
@@ -344,7 +345,7 @@ fn Survey.lower_ceiling(edit self) {
   proof suspects_stand_for_all(@recipe, @ceiling, pixels_of(@suspects), @seen)
   @ceiling = safe_strength(@recipe, @ceiling, @suspects, @allowed)
   @at_ceiling = Look(@recipe, @ceiling)
-  keep_white(@at_ceiling.passes, edit @suspects)
+  drop_all_but_white(@at_ceiling.passes, edit @suspects)
   proof suspects_narrow(
     @recipe,
     @at_ceiling.passes,
@@ -361,7 +362,7 @@ spec fn white_pixels(passes: [Pass], pixels: [Pixel]) -> [Pixel] {
 }
 
 // Drops all the pixels but those that the passes turn white.
-fn keep_white(passes: [Pass], edit pixels: List<u8>) {
+fn drop_all_but_white(passes: [Pass], edit pixels: List<u8>) {
   proved require pixels.size % 3 == 0
   claim pixels.size % 3 == 0
   claim is_permutation(pixels_of(pixels), white_pixels(passes, pixels_of(old pixels)))

@@ -209,8 +209,8 @@ test "two runs at once leave one run's picture" with scenarios {
 test "whatever fails, a draft that burns too much is never seen" with scenarios {
   set_time_limit(120s)
   with_shop(() => {
-    (backdrop, glare) = (List.filled(3 * 88_000, u8(255)), List.filled(3 * 1000, u8(240)))
-    write_file("one/mug.ppm", concat(["P6 1000 89 255 ", backdrop, glare]))
+    (paper, glare) = (List.filled(3 * 88_000, u8(255)), List.filled(3 * 1000, u8(240)))
+    write_file("one/mug.ppm", concat(["P6 1000 89 255 ", paper, glare]))
     write_file("out/mug.ppm", "from an earlier run")
     check_all_or_nothing("look one out --replace")
   })

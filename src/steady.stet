@@ -5,13 +5,15 @@ import tasks
 // A file that has changed is taken to be finished once it has stayed the same for this long.
 const quiet_time = 500ms
 
-// A file that never settles mustn't hold up the batch for good.
-const most_tries = 20
+// A file that never settles mustn't hold up the batch for good. Each of a wait's pauses lasts for
+// `quiet_time`, and each reading that sees a change is followed by a wait.
+const most_pauses = 20
+const most_readings = 20
 
 // Call this on seeing a file change, since a reading can fit between two of a slow writer's writes.
 // Fails with :changed if they don't stop.
 pub fn wait(folder: io.Folder, name: Str) {
-  for _ in 0..most_tries {
+  for _ in 0..most_pauses {
     before = folder.stat(name)
     _ = tasks.sleep(quiet_time)
     if folder.stat(name) == before { return }
@@ -43,7 +45,7 @@ pub fn read(folder: io.Folder, name: Str) -> List<u8> {
 
   claim if succeeds { last read_once returned contents and contents == result }
 
-  for _ in 0..most_tries {
+  for _ in 0..most_readings {
     {
       return read_once(folder.open(name))
     } catch io.Error { reason: :changed, .. } {

@@ -456,7 +456,7 @@ pub simd fn Marks.collect(self, pixels: [u8], edit list: List<u8>) {
   proof took_all(self, taken, pixels, pixels_of(old list))
 }
 
-simd fn Block.keep_white(self, edit marks: Marks) {
+simd fn Block.unmark_all_but_white(self, edit marks: Marks) {
   claim every index in 0..block_pixels {
     marks.has(index) == ((old marks).has(index) and @pixel(slot_of(index)) == steps.white)
   }
@@ -482,7 +482,7 @@ pub fn find_white(passes: [Pass], pixels: [u8]) -> Marks {
   var block = Block {}, marks = Marks.all_of(pixels)
   block.load(pixels)
   block.run(passes)
-  block.keep_white(edit marks)
+  block.unmark_all_but_white(edit marks)
   marks
 }
 
@@ -552,7 +552,7 @@ pub fn run(passes: [Pass], edit pixels: [u8]) {
 
     edit part = pixels[start..min(start + block_bytes, pixels.size)]
 
-    // Every step leaves pure white as it is, and a backdrop is often that.
+    // Every step leaves pure white as it is, and much of a product photo is often that.
     if part[0] == 255 and range_of(part).darkest == 255 { continue }
     block.load(part)
     block.run(passes)
