@@ -1,4 +1,5 @@
 import random
+import ./samples { FewSteps, grays }
 
 // In a drawing, # is the product, a dot is a light pixel, and W is pure white.
 fn drawn(rows: [Str]) -> List<u8> {
@@ -107,8 +108,6 @@ test "so does a maze, however its rows fall across the words" {
   expect_model_answer(paper, width, 40, speckle(235, width * 40, each(2, 40), 1))
 }
 
-fn grays(levels: [u8]) -> List<u8> { levels.flat_map(level => List.filled(3, level)) }
-
 const brighten_25: List<Step> = [:tone(:brighten, 25)]
 
 test "the allowance is a share of the product, and the backdrop uses none of it" {
@@ -129,7 +128,6 @@ test "a picture needs some product" {
   expect paper.adjust(brighten_25, 100, 2, edit pixels) fails NoProduct {}
 }
 
-type FewSteps = List<Step> where it.size <= 2
 type Side = Int where 1 <= it <= 9
 
 // The model runs the steps on just the product, at every strength from the top down.

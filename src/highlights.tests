@@ -1,6 +1,5 @@
 import random
-
-fn grays(levels: [u8]) -> List<u8> { levels.flat_map(level => List.filled(3, level)) }
+import ./samples { FewSteps, grays }
 
 fn easing_of(recipe: [Step], allowance: Allowance, original: [u8]) -> Easing? {
   var pixels = copy original
@@ -82,8 +81,6 @@ fn bright_noise(pixel_count: Size, darkest: u8, seed: u64) -> List<u8> {
   var rng = random.new(seed)
   List.filled_by(3 * pixel_count, _ => u8(255 - rng.below(256 - Int(darkest))))
 }
-
-type FewSteps = List<Step> where it.size <= 3
 
 test "any recipe is eased as the model says" (
   before: FewSteps,

@@ -1,6 +1,7 @@
 import random
 import system { FakeDisk }
 import tasks
+import ./samples { FewSteps }
 
 with Fs, Disk, FileInfo, FileControl = FakeDisk.new()
 
@@ -39,8 +40,6 @@ test "wherever a piece ends in a pixel, the picture is the one that reading it w
   file = picture(each("", "x", "xx"), 40, each(100, 255))
   expect_whole_answer(each(look, []), file, each(16, 17, 18, 133, 134, 135, 136, 4096))
 }
-
-type FewSteps = List<Step> where it.size <= 4
 
 test "so it is for any recipe and size" (recipe: FewSteps, size: u8, lightest: u8, piece: u8) {
   expect_whole_answer(recipe, picture("", 1 + Int(size), lightest), 100 + Int(piece))
