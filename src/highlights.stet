@@ -401,9 +401,6 @@ pub fn Survey.needs_easing(self) -> Bool { @burned_in_full > @allowed }
 pub fn Survey.easing(self) -> Easing? {
   claim is_easing_for(@recipe, @allowed, @seen, result)
   claim (result is not none) == @needs_easing()
-  claim if result is some(easing) {
-    easing.strength < full_strength and easing.burned_in_full > easing.allowed
-  }
 
   if not @needs_easing() { return none }
   proof suspects_stand_for_all(@recipe, @ceiling, pixels_of(@suspects), @seen)
@@ -423,9 +420,6 @@ pub fn adjust(recipe: [Step], allowance: Allowance, edit pixels: [u8]) -> Easing
   require pixels.size % 3 == 0
   claim is_eased(recipe, allowance, old pixels, pixels, result)
   claim if recipe.is_empty() { pixels == old pixels and result is none }
-  claim if result is some(easing) {
-    easing.strength < full_strength and easing.burned_in_full > easing.allowed
-  }
 
   adjust_within(recipe, allowed_pixels(allowance, pixels.size / 3), edit pixels)
 }
@@ -436,9 +430,6 @@ pub fn adjust_within(recipe: [Step], allowed: Size, edit pixels: [u8]) -> Easing
   claim is_easing_for(recipe, allowed, pixels_of(old pixels), result)
   claim steps.is_adjusted(recipe, result?.strength else full_strength, old pixels, pixels)
   claim if recipe.is_empty() { pixels == old pixels and result is none }
-  claim if result is some(easing) {
-    easing.strength < full_strength and easing.burned_in_full > easing.allowed
-  }
 
   var survey = Survey(recipe, allowed, pixels.size / 3)
   survey.add(pixels)

@@ -5,6 +5,7 @@
 part proofs/counting
 
 import masks
+import ./proofs/words { clearing_a_bit_takes_one }
 import ./steps { Pixel, nth_pixel }
 
 pub const word_pixels = 64

@@ -6,6 +6,7 @@ part proofs/marks, proofs/shuffles
 
 import masks
 import ./merge { Curve, Pass, after_passes }
+import ./proofs/words { clearing_a_bit_takes_one }
 import ./steps { Percent, Pixel, Step, Strength, is_adjusted, nth_pixel, pixels_of }
 
 const block_pixels = 512

@@ -9,13 +9,15 @@ proof fn grays_settle_pixels(recipe: [Step], strength: Strength, level: u8) {
       after_steps(recipe, strength, pixel) == white
     }
   } by {
-    steps.keeps_order(recipe, strength, gray(level), pixel)
+    steps.keeps_order(recipe, strength, strength, gray(level), pixel)
   }
 
   claim every pixel: Pixel {
     if not is_white and is_no_darker(gray(level), pixel) {
       after_steps(recipe, strength, pixel) != white
     }
+  } by {
+    steps.keeps_order(recipe, strength, strength, pixel, gray(level))
   }
 }
 
@@ -40,7 +42,7 @@ proof fn burned_stays_burned(recipe: [Step], weaker: Strength, stronger: Strengt
   claim every pixel: Pixel {
     if is_burned(recipe, weaker, pixel) { is_burned(recipe, stronger, pixel) }
   } by {
-    steps.less_is_never_lighter(recipe, weaker, stronger, pixel)
+    steps.keeps_order(recipe, weaker, stronger, pixel, pixel)
   }
 }
 

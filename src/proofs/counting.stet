@@ -1,11 +1,6 @@
 // Lemmas about counting a stencil's pixels a word at a time.
 part of stencil
 
-proof fn clearing_a_bit_takes_one(bits: u64) {
-  require bits != 0
-  claim masks.clear_first_set_bit(bits).count_ones() == bits.count_ones() - 1 by bits
-}
-
 proof fn ones_are_set_bits(bits: u64) {
   decreases bits
   claim bits.count_ones() == range_list(0, word_pixels).count(k => has_bit(bits, k))

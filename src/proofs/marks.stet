@@ -13,11 +13,6 @@ proof fn lanes_pair_with_pixels(lane: Int) {
   }
 }
 
-proof fn clearing_a_bit_takes_one(bits: u64) {
-  require bits != 0
-  claim masks.clear_first_set_bit(bits).count_ones() == bits.count_ones() - 1 by bits
-}
-
 proof fn ones_are_marked_pixels(bits: u64) {
   decreases bits
   claim bits.count_ones() == range_list(0, lanes).count(index => has_bit(bits, 3 * index % lanes))

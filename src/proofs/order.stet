@@ -60,45 +60,30 @@ proof fn step_keeps_order(
   }
 }
 
-// Easing off can only help: in any recipe, less brightening never makes a pixel lighter. The search
-// for a safe strength relies on this, so a new kind of step has to keep it true.
-pub proof fn less_is_never_lighter(
+// In any recipe, neither a darker pixel nor less brightening ever gives a lighter result. Settling
+// a block by its range relies on the first, and the search for a safe strength on the second. So a
+// new kind of step has to keep this true.
+pub proof fn keeps_order(
   recipe: [Step],
   weaker: Strength,
   stronger: Strength,
-  pixel: Pixel,
+  darker: Pixel,
+  lighter: Pixel,
 ) {
   require weaker <= stronger
-  claim is_no_darker(after_steps(recipe, stronger, pixel), after_steps(recipe, weaker, pixel))
-
-  if recipe.last() is some(last) {
-    earlier = recipe[..recipe.size - 1]
-    less_is_never_lighter(earlier, weaker, stronger, pixel)
-    step_keeps_order(
-      last,
-      weaker,
-      stronger,
-      after_steps(earlier, weaker, pixel),
-      after_steps(earlier, stronger, pixel),
-    )
-  }
-}
-
-// A lighter pixel never ends up darker. Settling a block by its range relies on this.
-pub proof fn keeps_order(recipe: [Step], strength: Strength, darker: Pixel, lighter: Pixel) {
   claim if is_no_darker(lighter, darker) {
-    is_no_darker(after_steps(recipe, strength, lighter), after_steps(recipe, strength, darker))
+    is_no_darker(after_steps(recipe, stronger, lighter), after_steps(recipe, weaker, darker))
   }
 
   if is_no_darker(lighter, darker) and recipe.last() is some(last) {
     earlier = recipe[..recipe.size - 1]
-    keeps_order(earlier, strength, darker, lighter)
+    keeps_order(earlier, weaker, stronger, darker, lighter)
     step_keeps_order(
       last,
-      strength,
-      strength,
-      after_steps(earlier, strength, darker),
-      after_steps(earlier, strength, lighter),
+      weaker,
+      stronger,
+      after_steps(earlier, weaker, darker),
+      after_steps(earlier, stronger, lighter),
     )
   }
 }
