@@ -401,7 +401,7 @@ fn report(names: [Text], outcomes: [Outcome]) -> u8 {
   if written == outcomes.size { 0 } else { some_failed_code }
 }
 
-fn main() -> u8 {
+pub fn main() -> u8 {
   // The batch that was asked for is the one that's run, and its outcomes are the ones reported.
   claim before prepare(given) {
     last cli.read<Options> returned asked and identical(given, asked)

@@ -5,29 +5,13 @@ import server/scenarios {
   CommandResult, check_all_or_nothing, check_concurrent, read_file, read_file_bytes, run_command,
   write_file,
 }
-
-const mug = "P3\n2 1\n255\n100 100 100\n200 100 0\n"
-const vase = "P6\n2 1\n255\n((2<FP"
-
-fn with_shop(scene: fn()) {
-  files: [(Str, [u8])] = [
-    ("look", "brighten 25"),
-    ("empty", ""),
-    ("in/mug.ppm", mug),
-    ("in/vase.PPM", vase),
-    ("in/._mug.ppm", "not a picture"),
-    ("in/prices.txt", "not a picture"),
-  ]
-
-  scenarios.run(main, autostart: false, files: files, scene)
-}
-
-fn refused(message: Str) -> CommandResult {
-  CommandResult { exit_code: 2, stderr: "adjust: {message}\n" }
+import ./scenes/helpers {
+  as_binary, drawn, eased, everything, most_operations, mug, paths_in, refused, vase, with_drawings,
+  with_earlier_result, with_mug_and_vase,
 }
 
 test "every picture is adjusted, and the originals stay" with scenarios {
-  with_shop(() => {
+  with_mug_and_vase(() => {
     expect run_command("look in out") == CommandResult { stderr: "adjust: wrote 2 of 2 pictures\n" }
     expect read_file("out/mug.ppm") == "P3\n2 1\n255\n125 125 125\n250 125 0\n"
     expect read_file("out/vase.PPM") == "P6\n2 1\n255\n22?KXd"
@@ -37,7 +21,7 @@ test "every picture is adjusted, and the originals stay" with scenarios {
 }
 
 test "an empty recipe changes nothing" with scenarios {
-  with_shop(() => {
+  with_mug_and_vase(() => {
     expect run_command("empty in out").exit_code == 0
     expect read_file("out/mug.ppm") == mug and read_file("out/vase.PPM") == vase
   })
@@ -46,12 +30,11 @@ test "an empty recipe changes nothing" with scenarios {
 const plate = "P3\n4 1\n255\n100 100 100\n220 220 220\n240 240 240\n255 255 255\n"
 
 test "just the pictures that were eased are listed, in order of name" with scenarios {
-  with_shop(() => {
+  with_mug_and_vase(() => {
     write_file("in/plate.ppm", plate)
     write_file("in/a\nspoon.ppm", "P3 1 1 255 254 254 254")
     expect run_command("look in out") == CommandResult {
-      stdout: "a\u{fffd}spoon.ppm: brightening reduced to 0% (burned pixels: 1 at 100%, 0 allowed)\n"
-        + "plate.ppm: brightening reduced to 24% (burned pixels: 2 at 100%, 0 allowed)\n",
+      stdout: eased("a\u{fffd}spoon.ppm", 0, 1) + eased("plate.ppm", 24, 2),
       stderr: "adjust: wrote 4 of 4 pictures\n",
     }
 
@@ -62,10 +45,9 @@ test "just the pictures that were eased are listed, in order of name" with scena
 }
 
 test "the owner sets the allowance" with scenarios {
-  with_shop(() => {
+  with_mug_and_vase(() => {
     write_file("in/plate.ppm", plate)
-    expect run_command("look in out --allow-white 49.9").stdout
-      == "plate.ppm: brightening reduced to 62% (burned pixels: 2 at 100%, 1 allowed)\n"
+    expect run_command("look in out --allow-white 49.9").stdout == eased("plate.ppm", 62, 2, 1)
     expect run_command("look in out --allow-white 50 --replace")
       == CommandResult { stderr: "adjust: wrote 3 of 3 pictures\n" }
     expect run_command("look in again --allow-white={each("100.1", "-1", "few")}").exit_code == 2
@@ -73,16 +55,15 @@ test "the owner sets the allowance" with scenarios {
 }
 
 test "by default, one pixel in 200 may burn" with scenarios {
-  with_shop(() => {
+  with_mug_and_vase(() => {
     write_file("in/fine.ppm", "P3 200 1 255" + " 250".repeat(3) + " 9".repeat(597))
     write_file("in/over.ppm", "P3 199 1 255" + " 250".repeat(3) + " 9".repeat(594))
-    expect run_command("look in out").stdout
-      == "over.ppm: brightening reduced to 7% (burned pixels: 1 at 100%, 0 allowed)\n"
+    expect run_command("look in out").stdout == eased("over.ppm", 7, 1)
   })
 }
 
 test "a damaged picture is reported, and the others are still written" with scenarios {
-  with_shop(() => {
+  with_mug_and_vase(() => {
     write_file("in/bowl.ppm", "P6 2 2 255 abc")
     expect run_command("empty in out") == CommandResult {
       exit_code: 1,
@@ -95,7 +76,7 @@ test "a damaged picture is reported, and the others are still written" with scen
 }
 
 test "a picture that can't be saved is reported" with scenarios {
-  with_shop(() => {
+  with_mug_and_vase(() => {
     write_file("out/mug.ppm/keep", "a folder is in the way")
     result = run_command("empty in out")
     expect result.exit_code == 1
@@ -105,7 +86,7 @@ test "a picture that can't be saved is reported" with scenarios {
 }
 
 test "the originals' folder can't be the output" with scenarios {
-  with_shop(() => {
+  with_mug_and_vase(() => {
     expect run_command("look in {each("in", "./in/", "in/../in")}")
       == refused("PHOTOS and OUT are one folder, so the originals would be lost")
     expect read_file("in/mug.ppm") == mug
@@ -113,7 +94,7 @@ test "the originals' folder can't be the output" with scenarios {
 }
 
 test "a run that can't start says why, and writes nothing" with scenarios {
-  with_shop(() => {
+  with_mug_and_vase(() => {
     write_file("typo", "warm 5\nmute lots")
     write_file("jpegs/mug.jpg", "")
     write_file("utf16", [0xff, 0xfe])
@@ -130,14 +111,12 @@ test "a run that can't start says why, and writes nothing" with scenarios {
 }
 
 test "with more pictures than workers, each is adjusted and listed once" with scenarios {
-  with_shop(() => {
+  with_mug_and_vase(() => {
     var list = ""
     for number in 10..40 {
       level: u8 = if number % 3 == 0 { 240 } else { u8(4 * number) }
       write_file("many/{number}.ppm", concat(["P6 1 1 255 ", [level; 3]]))
-      if level == 240 {
-        list.add("{number}.ppm: brightening reduced to 24% (burned pixels: 1 at 100%, 0 allowed)\n")
-      }
+      if level == 240 { list.add(eased("{number}.ppm", 24, 1)) }
     }
 
     expect run_command("look many out")
@@ -150,7 +129,7 @@ test "with more pictures than workers, each is adjusted and listed once" with sc
 }
 
 test "a header may be of any length" with scenarios {
-  with_shop(() => {
+  with_mug_and_vase(() => {
     header = "P6 #{"long ".repeat(1000)}\n2 1 255\n"
     write_file("in/wordy.ppm", header + "((2<FP")
     expect run_command("look in out") == CommandResult { stderr: "adjust: wrote 3 of 3 pictures\n" }
@@ -179,36 +158,25 @@ test "a picture that changes once it's opened is read again, and listed by what 
   expect io.read("out/plate.ppm") == concat(["P6 1 1 255 ", [254, 254, 254]])
 }
 
-// One picture, since it's each picture that's saved whole, and not the batch. A text one is read
-// whole, and a binary one in pieces, whether or not it's eased.
-fn with_one_picture(scene: fn()) {
-  picture = each(copy mug.bytes, copy vase.bytes, concat(["P6 1 1 255 ", [240, 240, 240]]))
-  with_shop(() => {
-    write_file("one/mug.ppm", picture)
-    write_file("out/mug.ppm", "from an earlier run")
-    scene()
-  })
-}
-
 test "whatever fails, a picture is the old one or the new one" with scenarios {
-  with_one_picture(() => check_all_or_nothing("look one out --replace"))
+  with_earlier_result(() => check_all_or_nothing("look one out --replace"))
 }
 
 test "so it is with a backdrop line" with scenarios {
-  with_one_picture(() => {
+  with_earlier_result(() => {
     write_file("look", "backdrop 245\nbrighten 25")
     check_all_or_nothing("look one out --replace")
   })
 }
 
 test "two runs at once leave one run's picture" with scenarios {
-  with_one_picture(() => check_concurrent("look one out --replace", "empty one out --replace"))
+  with_earlier_result(() => check_concurrent("look one out --replace", "empty one out --replace"))
 }
 
 // A picture of several pieces is drafted at full strength, and its last pixels turn that down.
 test "whatever fails, a draft that burns too much is never seen" with scenarios {
   set_time_limit(120s)
-  with_shop(() => {
+  with_mug_and_vase(() => {
     (paper, glare) = (List.filled(3 * 88_000, u8(255)), List.filled(3 * 1000, u8(240)))
     write_file("one/mug.ppm", concat(["P6 1000 89 255 ", paper, glare]))
     write_file("out/mug.ppm", "from an earlier run")
@@ -218,125 +186,77 @@ test "whatever fails, a draft that burns too much is never seen" with scenarios 
 
 test "the counts in the last line are written alike" with scenarios {
   set_time_limit(120s)
-  with_shop(() => {
+  with_mug_and_vase(() => {
     for number in 0..1000 { write_file("many/{number}.ppm", "P6 1 1 255 abc") }
     expect run_command("empty many out").stderr == "adjust: wrote 1,000 of 1,000 pictures\n"
   })
 }
 
-// A text picture with a letter for each pixel. A dot is nearly white paper, and # is blue.
-fn drawn(rows: [Str]) -> Text {
-  var file = "P3\n{rows[0].size} {rows.size}\n255\n"
-  for mark in rows.join("").bytes {
-    file.add(match mark {
-      '.' => "240 240 240\n"
-      '#' => "50 70 130\n"
-      'W' => "255 255 255\n"
-      'B' => "63 88 163\n"  // Blue, after `brighten 25`.
-      'g' => "250 250 250\n"
-      'y' => "250 250 234\n"
-      'l' => "235 235 235\n"
-      'a' => "228 226 222\n"
-      'b' => "215 215 215\n"
-      'c' => "170 170 170\n"
-      else => panic("no such color")
-    })
-  }
-
-  file
-}
-
-fn with_studio(recipe_text: Str, pictures: [(Str, Text)], scene: fn()) {
-  with_shop(() => {
-    write_file("look", recipe_text)
-    for (name, file) in pictures { write_file("photos/{name}.ppm", file) }
-    scene()
-  })
-}
-
 test "the backdrop turns white, and the allowance is a share of the product" with scenarios {
-  box = drawn([".....", ".###.", ".###.", ".###.", "....."])
-  dish = drawn([".....", ".aab.", ".bbb.", ".ccc.", "....."])
-  with_studio("backdrop 235\nbrighten 25\n", [("box", box), ("plate", dish)], () => {
+  box = "..... .###. .###. .###. ....."
+  dish = "..... .aab. .bbb. .ccc. ....."
+  with_drawings("backdrop 235\nbrighten 25\n", [("box", box), ("plate", dish)], () => {
     expect run_command("look photos out --allow-white 25") == CommandResult {
-      stdout: "plate.ppm: brightening reduced to 73% (burned pixels: 6 at 100%, 2 allowed)\n",
+      stdout: eased("plate.ppm", 73, 6, 2),
       stderr: "adjust: wrote 2 of 2 pictures\n",
     }
 
-    expect read_file("out/box.ppm") == drawn(["WWWWW", "WBBBW", "WBBBW", "WBBBW", "WWWWW"])
+    expect read_file("out/box.ppm") == drawn("WWWWW WBBBW WBBBW WBBBW WWWWW")
   })
 }
 
-fn pictures_with_highlights() -> List<(Str, Text)> {
-  [
-    ("glint", drawn([".##..", "#g#..", "###..", "....."])),
-    ("levels", drawn(["#l#y#", "#l#.#", "#####"])),
-    ("pocket", drawn(["#####", "#...#", "#.#.#", "#.###", "#...#", "###.#"])),
-  ]
-}
+const shiny_products: [(Str, Str)] = [
+  ("glint", ".##.. #g#.. ###.. ....."),
+  ("levels", "#l#y# #l#.# #####"),
+  ("pocket", "##### #...# #.#.# #.### #...# ###.#"),
+]
 
 test "highlights that the product encloses are protected" with scenarios {
-  with_studio("brighten 25\nBACKDROP 235  # paper\n", pictures_with_highlights(), () => {
+  with_drawings("brighten 25\nBACKDROP 235  # paper\n", shiny_products, () => {
     expect run_command("look photos out") == CommandResult {
-      stdout: "glint.ppm: brightening reduced to 7% (burned pixels: 1 at 100%, 0 allowed)\n"
-        + "levels.ppm: brightening reduced to 24% (burned pixels: 2 at 100%, 0 allowed)\n",
+      stdout: eased("glint.ppm", 7, 1) + eased("levels.ppm", 24, 2),
       stderr: "adjust: wrote 3 of 3 pictures\n",
     }
   })
 }
 
 test "with everywhere, they're backdrop if they're light" with scenarios {
-  with_studio("backdrop 235 everywhere\nbrighten 25\n", pictures_with_highlights(), () => {
+  with_drawings("backdrop 235 everywhere\nbrighten 25\n", shiny_products, () => {
     expect run_command("look photos out") == CommandResult {
-      stdout: "levels.ppm: brightening reduced to 35% (burned pixels: 1 at 100%, 0 allowed)\n",
+      stdout: eased("levels.ppm", 35, 1),
       stderr: "adjust: wrote 3 of 3 pictures\n",
     }
   })
 }
 
 test "a recipe with no steps still whitens the backdrop, and only that" with scenarios {
-  with_studio(
-    "backdrop 235\n",
-    [("mug", drawn([".....", ".###.", ".#.#.", ".###.", "....."]))],
-    () => {
-      expect run_command("look photos out")
-        == CommandResult { stderr: "adjust: wrote 1 of 1 picture\n" }
-      expect read_file("out/mug.ppm") == drawn(["WWWWW", "W###W", "W#.#W", "W###W", "WWWWW"])
+  with_drawings("backdrop 235\n", [("mug", "..... .###. .#.#. .###. .....")], () => {
+    expect run_command("look photos out")
+      == CommandResult { stderr: "adjust: wrote 1 of 1 picture\n" }
+    expect read_file("out/mug.ppm") == drawn("WWWWW W###W W#.#W W###W WWWWW")
 
-      write_file("probe", "brighten 25\n")
-      expect run_command("probe out again") == CommandResult {
-        stdout: "mug.ppm: brightening reduced to 24% (burned pixels: 1 at 100%, 0 allowed)\n",
-        stderr: "adjust: wrote 1 of 1 picture\n",
-      }
-    },
-  )
-}
-
-fn as_binary(text_file: Str) -> List<u8> {
-  picture = ppm.decode(text_file.bytes) catch _ { panic("it isn't a picture") }
-  concat(["P6 {picture.width} {picture.pixels().size / 3 / picture.width} 255 ", picture.pixels()])
+    write_file("probe", "brighten 25\n")
+    expect run_command("probe out again")
+      == CommandResult { stdout: eased("mug.ppm", 24, 1), stderr: "adjust: wrote 1 of 1 picture\n" }
+  })
 }
 
 test "binary and text pictures get the same pixels" with scenarios {
-  with_studio(
-    "backdrop 235{each("", " everywhere")}\nbrighten 25",
-    pictures_with_highlights(),
-    () => {
-      for (name, file) in pictures_with_highlights() {
-        write_file("binary/{name}.ppm", as_binary(file))
-      }
+  with_drawings("backdrop 235{each("", " everywhere")}\nbrighten 25", shiny_products, () => {
+    for (name, drawing) in shiny_products {
+      write_file("binary/{name}.ppm", as_binary(drawn(drawing)))
+    }
 
-      expect run_command("look photos out") == run_command("look binary again")
-      for (name, _) in pictures_with_highlights() {
-        expect read_file_bytes("again/{name}.ppm") == as_binary(read_file("out/{name}.ppm") else "")
-      }
-    },
-  )
+    expect run_command("look photos out") == run_command("look binary again")
+    for (name, _) in shiny_products {
+      expect read_file_bytes("again/{name}.ppm") == as_binary(read_file("out/{name}.ppm") else "")
+    }
+  })
 }
 
 test "a picture that's all backdrop fails, and leaves its earlier version" with scenarios {
-  pictures: List<(Str, Text)> = [("blank", drawn(["..", ".."])), ("box", drawn([".#."]))]
-  with_studio("backdrop 235\nbrighten 25\n", pictures, () => {
+  pictures: List<(Str, Str)> = [("blank", ".. .."), ("box", ".#.")]
+  with_drawings("backdrop 235\nbrighten 25\n", pictures, () => {
     write_file("out/blank.ppm", "from an earlier run")
     expect run_command("look photos out --replace") == CommandResult {
       exit_code: 1,
@@ -345,12 +265,12 @@ test "a picture that's all backdrop fails, and leaves its earlier version" with 
     }
 
     expect read_file("out/blank.ppm") == "from an earlier run"
-    expect read_file("out/box.ppm") == drawn(["WBW"])
+    expect read_file("out/box.ppm") == drawn("WBW")
   })
 }
 
 test "a second backdrop line stops the run" with scenarios {
-  with_studio("backdrop 235\nbrighten 25\nbackdrop 240\n", [("box", drawn([".#."]))], () => {
+  with_drawings("backdrop 235\nbrighten 25\nbackdrop 240\n", [("box", ".#.")], () => {
     expect run_command("look photos out")
       == refused("look, line 3: a recipe can have only one backdrop line")
     expect read_file("out/box.ppm") is none
@@ -358,16 +278,12 @@ test "a second backdrop line stops the run" with scenarios {
 }
 
 test "a picture that's nearly all backdrop is named, and written as usual" with scenarios {
-  pictures: List<(Str, Text)> = [
-    ("cup", "P6\n4 3\n255\n" + "z".repeat(15) + "nnnAAA" + "z".repeat(15)),
-    ("full", "P6\n2 1\n255\npppAAA"),
-    ("ring", "P6\n5 4\n255\n" + "z".repeat(21) + "AAA" + "z".repeat(36)),
-  ]
-
-  with_studio("backdrop 120\nbrighten 100\nbrighten 25\n", pictures, () => {
+  with_drawings("backdrop 120\nbrighten 100\nbrighten 25\n", [], () => {
+    write_file("photos/cup.ppm", "P6\n4 3\n255\n" + "z".repeat(15) + "nnnAAA" + "z".repeat(15))
+    write_file("photos/full.ppm", "P6\n2 1\n255\npppAAA")
+    write_file("photos/ring.ppm", "P6\n5 4\n255\n" + "z".repeat(21) + "AAA" + "z".repeat(36))
     expect run_command("look photos out") == CommandResult {
-      stdout: "cup.ppm: brightening reduced to 89% (burned pixels: 1 at 100%, 0 allowed)\n"
-        + "full.ppm: brightening reduced to 87% (burned pixels: 1 at 100%, 0 allowed)\n",
+      stdout: eased("cup.ppm", 89, 1) + eased("full.ppm", 87, 1),
       stderr: "adjust: photos/full.ppm: no backdrop found\n"
         + "adjust: photos/ring.ppm: backdrop is 95% of the picture\n"
         + "adjust: wrote 3 of 3 pictures\n",
@@ -379,17 +295,13 @@ test "a picture that's nearly all backdrop is named, and written as usual" with 
 }
 
 test "pictures to look at are named in order among the failures" with scenarios {
-  pictures: List<(Str, Text)> = [
-    ("bead", drawn([".".repeat(39) + "#"])),
-    ("blank", drawn(["..", ".."])),
-    ("shirt", drawn(["c#", "ac"])),
-    ("torn", "P6 2 2 255 abc"),
-  ]
-
-  with_studio("backdrop 235\nbrighten 25\n", pictures, () => {
+  bead = ".".repeat(39) + "#"
+  pictures: List<(Str, Str)> = [("bead", bead), ("blank", ".. .."), ("shirt", "c# ac")]
+  with_drawings("backdrop 235\nbrighten 25\n", pictures, () => {
+    write_file("photos/torn.ppm", "P6 2 2 255 abc")
     expect run_command("look photos out") == CommandResult {
       exit_code: 1,
-      stdout: "shirt.ppm: brightening reduced to 58% (burned pixels: 1 at 100%, 0 allowed)\n",
+      stdout: eased("shirt.ppm", 58, 1),
       stderr: "adjust: photos/bead.ppm: backdrop is 97% of the picture\n"
         + "adjust: photos/blank.ppm: the whole picture is backdrop\n"
         + "adjust: photos/shirt.ppm: no backdrop found\n"
@@ -401,20 +313,6 @@ test "pictures to look at are named in order among the failures" with scenarios 
   })
 }
 
-// Each picture is one row of `drawn` pixels.
-fn with_range(recipe_text: Str, rows: [(Str, Str)], scene: fn()) {
-  with_studio(recipe_text, rows.map(((name, row)) => (name, drawn([row]))), scene)
-}
-
-fn eased(path: Str, strength: Int, burned: Int, allowed: Int = 0) -> Text {
-  "{path}: brightening reduced to {strength}% (burned pixels: {burned} at 100%, {allowed} allowed)\n"
-}
-
-// Everything below a folder, whether it's a file or not.
-fn paths_in(folder: Path) -> List<Text> {
-  io.walk(folder, _ => true).map(entry => entry.name).sorted()
-}
-
 test "each picture in a subfolder is saved at its path, just as it would be alone" with scenarios {
   rows: List<(Str, Str)> = [
     ("front", "a#"),
@@ -423,7 +321,7 @@ test "each picture in a subfolder is saved at its path, just as it would be alon
     ("plates/front", "bb#"),
   ]
 
-  with_range("brighten 25\n", rows, () => {
+  with_drawings("brighten 25\n", rows, () => {
     expect run_command("look photos out --subfolders") == CommandResult {
       stdout: eased("front.ppm", 58, 1)
         + eased("mugs/white/front.ppm", 24, 1)
@@ -440,7 +338,7 @@ test "each picture in a subfolder is saved at its path, just as it would be alon
     }
 
     for (name, row) in rows {
-      write_file("one/a.ppm", drawn([row]))
+      write_file("one/a.ppm", drawn(row))
       expect run_command("look one alone --replace").exit_code == 0
       expect read_file("out/{name}.ppm") == read_file("alone/a.ppm")
     }
@@ -462,8 +360,8 @@ test "the list is in order of whole paths, and OUT has only the folders it needs
     ("mugs/.trash/a", "gg"),
   ]
 
-  with_range("brighten 25\n", rows, () => {
-    write_file("photos/set.ppm/B.PPM", drawn(["ll"]))
+  with_drawings("brighten 25\n", rows, () => {
+    write_file("photos/set.ppm/B.PPM", drawn("ll"))
     write_file("photos/mugs/._a.ppm", "junk")
     write_file("photos/notes/sizes.txt", "small\n")
     expect run_command("look photos out --subfolders --allow-white 50") == CommandResult {
@@ -488,7 +386,7 @@ test "warnings and failures have the picture's path" with scenarios {
     ("spring/shirts/top", "#"),
   ]
 
-  with_range("backdrop 235\nbrighten 25\n", rows, () => {
+  with_drawings("backdrop 235\nbrighten 25\n", rows, () => {
     expect run_command("look photos out --subfolders") == CommandResult {
       exit_code: 1,
       stdout: eased("spring/plates/top.ppm", 58, 1),
@@ -497,13 +395,13 @@ test "warnings and failures have the picture's path" with scenarios {
         + "adjust: wrote 3 of 4 pictures\n",
     }
 
-    expect read_file("out/spring/mugs/top.ppm") == drawn(["WBW"])
+    expect read_file("out/spring/mugs/top.ppm") == drawn("WBW")
   })
 }
 
 test "a file where a picture's folder should go fails only that picture" with scenarios {
-  with_range("brighten 25\n", [("plates/a", "a#")], () => {
-    write_file("photos/mugs/a.ppm", each(copy drawn([".#"]).bytes, as_binary(drawn([".#"]))))
+  with_drawings("brighten 25\n", [("plates/a", "a#")], () => {
+    write_file("photos/mugs/a.ppm", each(copy drawn(".#").bytes, as_binary(drawn(".#"))))
     write_file("photos/bowls/torn.ppm", "P3\n2 1\n255\n50 70\n")
     write_file("out/mugs", "a note\n")
     expect run_command("look photos out --subfolders") == CommandResult {
@@ -520,7 +418,7 @@ test "a file where a picture's folder should go fails only that picture" with sc
 }
 
 test "it's an error if there are no pictures at any depth" with scenarios {
-  with_range("brighten 25\n", [(".trash/a", "#")], () => {
+  with_drawings("brighten 25\n", [(".trash/a", "#")], () => {
     write_file("photos/notes/sizes.txt", "small\n")
     expect run_command("look photos out --subfolders") == refused("photos has no .ppm pictures")
     expect not io.exists("out")
@@ -528,7 +426,7 @@ test "it's an error if there are no pictures at any depth" with scenarios {
 }
 
 test "a subfolder that can't be listed is named, and isn't counted" with scenarios {
-  with_range("brighten 25\n", [("a/a", "#"), ("b/locked.ppm/a", "#"), ("c/a", "#")], () => {
+  with_drawings("brighten 25\n", [("a/a", "#"), ("b/locked.ppm/a", "#"), ("c/a", "#")], () => {
     file_details.chmod("photos/b/locked.ppm", 0)
     expect run_command("look photos out --subfolders") == CommandResult {
       exit_code: 1,
@@ -550,7 +448,7 @@ fn not_replaced(path: Str) -> Text {
 }
 
 test "no original is replaced, though one of PHOTOS and OUT is inside the other" with scenarios {
-  with_shop(() => {
+  with_mug_and_vase(() => {
     original = each(mug, vase)
     names: List<Text> = ["a.ppm", "b.ppm", "new/a.ppm", "photos/b.ppm"]
     for name in names { write_file("photos/{name}", original) }
@@ -567,29 +465,31 @@ test "no original is replaced, though one of PHOTOS and OUT is inside the other"
 }
 
 test "nor is one that's hidden from the search by a subfolder that can't be listed" with scenarios {
-  with_range("brighten 25\n", [("a", "#"), ("b", "#"), ("locked/new/a", "c")], () => {
+  with_drawings("brighten 25\n", [("a", "#"), ("b", "#"), ("locked/new/a", "c")], () => {
     file_details.chmod("photos/locked", 0x40)  // It can only be passed through.
     expect run_command("look photos photos/locked/new --subfolders --replace")
       == refused(out_inside)
-    expect read_file("photos/locked/new/a.ppm") == drawn(["c"])
+    expect read_file("photos/locked/new/a.ppm") == drawn("c")
   })
 }
 
 test "a second run replaces the first one's pictures, if it doesn't find them" with scenarios {
-  with_range("brighten 25\n", [("mugs/a", "#")], () => {
+  with_drawings("brighten 25\n", [("mugs/a", "#")], () => {
+    write_file("empty", "")
     out: Path = each("out", ".")
     for (recipe_name, row) in [("look", "B"), ("empty", "#")] {
       expect run_command("{recipe_name} photos {out} --subfolders --replace")
         == CommandResult { stderr: "adjust: wrote 1 of 1 picture\n" }
-      expect io.read_text("{out}/mugs/a.ppm") == drawn([row])
+      expect io.read_text("{out}/mugs/a.ppm") == drawn(row)
     }
   })
 }
 
 test "a link to a folder is entered neither in PHOTOS nor in OUT" with scenarios {
-  with_range("brighten 25\n", [("bowls/a", "#"), ("mugs/a", "#")], () => {
+  with_drawings("brighten 25\n", [("bowls/a", "#"), ("mugs/a", "#")], () => {
+    write_file("elsewhere/mug.ppm", mug)
     io.make_folders("out")
-    file_details.make_symlink("../in", "photos/more")
+    file_details.make_symlink("../elsewhere", "photos/more")
     file_details.make_symlink("../photos/mugs", "out/mugs")
     expect run_command("look photos out --subfolders") == CommandResult {
       exit_code: 1,
@@ -598,12 +498,12 @@ test "a link to a folder is entered neither in PHOTOS nor in OUT" with scenarios
     }
 
     expect paths_in("out") == ["bowls", "bowls/a.ppm", "mugs"]
-    expect read_file("photos/mugs/a.ppm") == drawn(["#"])
+    expect read_file("photos/mugs/a.ppm") == drawn("#")
   })
 }
 
 test "a picture whose folder shuts it out is reported by its own path" with scenarios {
-  with_range("brighten 25\n", [("z", "#")], () => {
+  with_drawings("brighten 25\n", [("z", "#")], () => {
     write_file("photos/mugs/a.ppm", each(mug, vase))
     io.make_folders("out/mugs")
 
@@ -618,7 +518,7 @@ test "a picture whose folder shuts it out is reported by its own path" with scen
 }
 
 test "workers that share folders never mix up pictures of one name" with scenarios {
-  with_shop(() => {
+  with_mug_and_vase(() => {
     numbers = List.filled_by(30, index => 10 + index)
     for number in numbers {
       level = 4 * number
@@ -642,33 +542,33 @@ test "workers that share folders never mix up pictures of one name" with scenari
 }
 
 test "whatever fails, a picture in a new folder is whole or missing" with scenarios {
-  with_shop(() => {
+  with_mug_and_vase(() => {
     write_file("one/mugs/blue/a.ppm", each(mug, vase))
     check_all_or_nothing("look one out --subfolders --replace")
   })
 }
 
 test "two runs at once can make the same folders" with scenarios {
-  with_shop(() => {
+  with_mug_and_vase(() => {
     write_file("one/mugs/blue/a.ppm", each(mug, vase))
     check_concurrent("look one out --subfolders --replace", "empty one out --subfolders --replace")
   })
 }
 
 test "whatever fails, the originals in an OUT that's inside PHOTOS stay" with scenarios {
-  with_range("brighten 25\n", [("a", "#"), ("mugs/blue/a", "c")], () => {
+  with_drawings("brighten 25\n", [("a", "#"), ("mugs/blue/a", "c")], () => {
     simulate(() => {
       _ = run_command("look photos photos/mugs/blue --subfolders --replace")
     })
 
-    expect read_file("photos/mugs/blue/a.ppm") == drawn(["c"])
+    expect read_file("photos/mugs/blue/a.ppm") == drawn("c")
   })
 }
 
 test "so do those in a PHOTOS that's inside OUT" with scenarios {
-  with_range("brighten 25\n", [("a", "c"), ("photos/a", "#")], () => {
+  with_drawings("brighten 25\n", [("a", "c"), ("photos/a", "#")], () => {
     simulate(() => { _ = run_command("look photos . --subfolders --replace") })
-    expect read_file("photos/a.ppm") == drawn(["c"])
+    expect read_file("photos/a.ppm") == drawn("c")
   })
 }
 
@@ -677,25 +577,25 @@ fn would_replace(path: Str) -> CommandResult {
 }
 
 test "swapping PHOTOS and OUT stops the run" with scenarios {
-  with_range("brighten 25\n", [("front", "a#"), ("side", "b#")], () => {
+  with_drawings("brighten 25\n", [("front", "a#"), ("side", "b#")], () => {
     out = each("out", "photos/out")
-    write_file("{out}/other.ppm", drawn([".#"]))
+    write_file("{out}/other.ppm", drawn(".#"))
     expect run_command("look photos {out}") == CommandResult {
       stdout: eased("front.ppm", 58, 1) + eased("side.ppm", 73, 1),
       stderr: "adjust: wrote 2 of 2 pictures\n",
     }
 
     expect run_command("look {out} photos") == would_replace("photos/front.ppm")
-    expect read_file("photos/front.ppm") == drawn(["a#"])
-    expect read_file("photos/side.ppm") == drawn(["b#"])
+    expect read_file("photos/front.ppm") == drawn("a#")
+    expect read_file("photos/side.ppm") == drawn("b#")
     expect read_file("photos/other.ppm") is none
   })
 }
 
 test "so does an OUT that's another folder of originals" with scenarios {
-  with_range("brighten 25\n", [("back", "b#"), ("front", "a#"), ("mugs/front", ".#")], () => {
+  with_drawings("brighten 25\n", [("back", "b#"), ("front", "a#"), ("mugs/front", ".#")], () => {
     expect run_command("look photos photos/mugs") == would_replace("photos/mugs/front.ppm")
-    expect read_file("photos/mugs/front.ppm") == drawn([".#"])
+    expect read_file("photos/mugs/front.ppm") == drawn(".#")
     expect read_file("photos/mugs/back.ppm") is none
   })
 }
@@ -711,18 +611,13 @@ table Place | path: Path {
 
 type Shot = back | front
 
-// Each folder below the working one has none, and each file has its contents.
-fn everything() -> List<(Text, List<u8>?)> {
-  paths_in(".").map(path => (path, read_file_bytes(path)))
-}
-
 test "whichever folders are named, every picture that was there is kept" (
   pictures: List<(Place, Shot)>,
   photos: Place,
   out: Place,
   subfolders: Bool,
 ) with scenarios {
-  with_shop(() => {
+  with_mug_and_vase(() => {
     write_file("{photos.path}/front.ppm", vase)
     for (place, shot) in pictures { write_file("{place.path}/{shot.name}.ppm", mug) }
 
@@ -739,7 +634,7 @@ test "whichever folders are named, every picture that was there is kept" (
 }
 
 test "whatever fails, a picture that was in OUT is kept" with scenarios {
-  with_one_picture(() => {
+  with_earlier_result(() => {
     option = each("", "--subfolders")
     simulate(() => { _ = run_command("look one out {option}") })
     expect read_file("out/mug.ppm") == "from an earlier run"
@@ -747,7 +642,7 @@ test "whatever fails, a picture that was in OUT is kept" with scenarios {
 }
 
 test "a second run needs --replace, and then goes as the first did" with scenarios {
-  with_range("brighten 25\n", [("front", "a#"), ("side", "b#")], () => {
+  with_drawings("brighten 25\n", [("front", "a#"), ("side", "b#")], () => {
     out = each("out", "photos/out")
     first = run_command("look photos {out}")
     after_first = everything()
@@ -760,7 +655,7 @@ test "a second run needs --replace, and then goes as the first did" with scenari
 
 test "the file that's named is the first in the list's order, even for a damaged picture"
     with scenarios {
-  with_range("brighten 25\n", [("a", "#"), ("mugs", "#"), ("mugs/a", "#")], () => {
+  with_drawings("brighten 25\n", [("a", "#"), ("mugs", "#"), ("mugs/a", "#")], () => {
     write_file("photos/mugs-old/a.ppm", "damaged")
     for name in ["mugs/a", "mugs", "mugs-old/a"] {
       write_file("out/{name}.ppm", "")
@@ -770,7 +665,7 @@ test "the file that's named is the first in the list's order, even for a damaged
 }
 
 test "only a file at a picture's path stops the run" with scenarios {
-  with_range("brighten 25\n", [("a", "#"), ("b", "#"), ("c", "#"), ("locked/a", "#")], () => {
+  with_drawings("brighten 25\n", [("a", "#"), ("b", "#"), ("c", "#"), ("locked/a", "#")], () => {
     file_details.chmod("photos/locked", 0)
     write_file("out/a.ppm/keep", "")
     write_file("out/locked", "")
@@ -785,7 +680,7 @@ test "only a file at a picture's path stops the run" with scenarios {
 }
 
 test "the help has --replace" with scenarios {
-  with_shop(() => { expect run_command("--help").stdout.contains("--replace ") })
+  with_mug_and_vase(() => { expect run_command("--help").stdout.contains("--replace ") })
 }
 
 // A picture of one level, which takes several reads.
@@ -804,11 +699,9 @@ fn copy_over(path: Path, contents: [u8]) {
   file.add(contents)
 }
 
-const most_operations = 60
-
 test "whenever a picture is retouched, what's saved is one whole version" with scenarios {
   set_time_limit(120s)
-  with_shop(() => {
+  with_mug_and_vase(() => {
     (recipe_text, is_text) = each(("", true), ("", false), ("backdrop 235", false))
     comment = each("", "# retouched\n", "# retouched, twice over\n")
     write_file("look", "brighten 25\n{recipe_text}")
@@ -861,7 +754,7 @@ test "a retouch that starts once a picture is open, and takes a while, is waited
 }
 
 test "with subfolders, an OUT inside PHOTOS is refused" with scenarios {
-  with_range("brighten 25\n", [("back", "b#"), ("front", "a#"), ("mugs/front", ".#")], () => {
+  with_drawings("brighten 25\n", [("back", "b#"), ("front", "a#"), ("mugs/front", ".#")], () => {
     before = everything()
     expect run_command("look photos photos/new --subfolders {each("", "--replace")}")
       == refused(out_inside)
@@ -886,7 +779,7 @@ test "with subfolders, a run is refused just if its results would be among its o
     with scenarios {
   set_time_limit(120s)
   (photos, out, route) = (each(Place.top, :mugs), each(Place.all), each(Route.all))
-  with_shop(() => {
+  with_mug_and_vase(() => {
     for place in Place.all { write_file("{place.path}/front.ppm", mug) }
     file_details.make_symlink(".", "here")
 
@@ -905,7 +798,7 @@ test "with subfolders, a run is refused just if its results would be among its o
 }
 
 test "a misspelled first word is blamed, and not the number after it" with scenarios {
-  with_range("brighten 25\nbackdorp 235\n", [("front", "a#")], () => {
+  with_drawings("brighten 25\nbackdorp 235\n", [("front", "a#")], () => {
     words = "brighten, darken, warm, cool, contrast, soften, mute or backdrop"
     expect run_command("look photos out")
       == refused("look, line 2: the first word has to be {words}")
@@ -917,14 +810,18 @@ test "a misspelled first word is blamed, and not the number after it" with scena
 fn deep() -> Text { List.filled(10, "d".repeat(99)).join("/") }
 
 test "a failure at a long path says which picture failed" with scenarios {
-  with_range("brighten 25\n", [("{deep()}/blue/front", "#"), ("{deep()}/red/front", "#")], () => {
-    write_file("out/{deep()}/red", "a note\n")
-    expect run_command("look photos out --subfolders") == CommandResult {
-      exit_code: 1,
-      stderr: "adjust: out/{deep()}/red/front.ppm: it isn't a folder\n"
-        + "adjust: wrote 1 of 2 pictures\n",
-    }
-  })
+  with_drawings(
+    "brighten 25\n",
+    [("{deep()}/blue/front", "#"), ("{deep()}/red/front", "#")],
+    () => {
+      write_file("out/{deep()}/red", "a note\n")
+      expect run_command("look photos out --subfolders") == CommandResult {
+        exit_code: 1,
+        stderr: "adjust: out/{deep()}/red/front.ppm: it isn't a folder\n"
+          + "adjust: wrote 1 of 2 pictures\n",
+      }
+    },
+  )
 }
 
 // The folder that has the trouble, which is also the one that's named in the message.
@@ -945,7 +842,7 @@ test "whatever the trouble and however long the path, a failure names its pictur
   set_time_limit(120s)
   (trouble, shelf) = (each(Trouble.all), each("mugs", deep(), "{deep()}/{deep()}/{deep()}"))
   picture = "{shelf}/red/a.ppm"
-  with_shop(() => {
+  with_mug_and_vase(() => {
     write_file("photos/{picture}", each(mug, vase))
     (photos, out) = (io.Folder.open_to_edit("photos"), io.Folder.open_or_create("out"))
     out.make_folders(shelf)
@@ -978,7 +875,7 @@ test "whatever the trouble and however long the path, a failure names its pictur
 
 test "so it does if a folder on the way is swapped for a link, at any moment" with scenarios {
   set_time_limit(120s)
-  with_shop(() => {
+  with_mug_and_vase(() => {
     write_file("photos/mugs/red/a.ppm", each(mug, vase))
     io.make_folders("out/mugs/red")
     (folder, operation) = (each("photos", "out"), each(1..=most_operations))
@@ -1000,10 +897,11 @@ test "so it does if a folder on the way is swapped for a link, at any moment" wi
 }
 
 test "the other messages have their whole paths too" with scenarios {
-  with_range("brighten 25\n", [("{deep()}/locked/a", "#")], () => {
+  with_drawings("brighten 25\n", [("{deep()}/locked/a", "#")], () => {
     expect run_command("{deep()} photos out") == refused("{deep()}: no such file or folder")
     expect run_command("look {deep()} out") == refused("{deep()}: no such file or folder")
 
+    write_file("in/mug.ppm", mug)
     write_file("{deep()}/note", "")
     expect run_command("look in {deep()}/note") == refused("{deep()}/note: it isn't a folder")
 
