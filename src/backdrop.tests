@@ -103,7 +103,7 @@ test "any speckle gets the model's backdrop" (
 }
 
 // With two pixels in five dark, the light ones only just join up, by long and winding walks.
-test "so does a maze, however its rows fall across the words" {
+test "a maze gets the model's backdrop, however its rows fall across the words" {
   width = each(2, 3, 7, 31, 63, 64, 65, 127, 128, 129)
   expect_model_answer(paper, width, 40, speckle(235, width * 40, each(2, 40), 1))
 }

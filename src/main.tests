@@ -162,7 +162,7 @@ test "whatever fails, a picture is the old one or the new one" with scenarios {
   with_earlier_result(() => check_all_or_nothing("look one out --replace"))
 }
 
-test "so it is with a backdrop line" with scenarios {
+test "whatever fails with a backdrop line, a picture is the old one or the new one" with scenarios {
   with_earlier_result(() => {
     write_file("look", "backdrop 245\nbrighten 25")
     check_all_or_nothing("look one out --replace")
@@ -220,7 +220,7 @@ test "highlights that the product encloses are protected" with scenarios {
   })
 }
 
-test "with everywhere, they're backdrop if they're light" with scenarios {
+test "with everywhere, enclosed highlights are backdrop if they're light" with scenarios {
   with_drawings("backdrop 235 everywhere\nbrighten 25\n", shiny_products, () => {
     expect run_command("look photos out") == CommandResult {
       stdout: eased("levels.ppm", 35, 1),
@@ -565,7 +565,7 @@ test "whatever fails, the originals in an OUT that's inside PHOTOS stay" with sc
   })
 }
 
-test "so do those in a PHOTOS that's inside OUT" with scenarios {
+test "whatever fails, the originals in a PHOTOS that's inside OUT stay" with scenarios {
   with_drawings("brighten 25\n", [("a", "c"), ("photos/a", "#")], () => {
     simulate(() => { _ = run_command("look photos . --subfolders --replace") })
     expect read_file("photos/a.ppm") == drawn("c")
@@ -592,7 +592,7 @@ test "swapping PHOTOS and OUT stops the run" with scenarios {
   })
 }
 
-test "so does an OUT that's another folder of originals" with scenarios {
+test "an OUT that's another folder of originals stops the run" with scenarios {
   with_drawings("brighten 25\n", [("back", "b#"), ("front", "a#"), ("mugs/front", ".#")], () => {
     expect run_command("look photos photos/mugs") == would_replace("photos/mugs/front.ppm")
     expect read_file("photos/mugs/front.ppm") == drawn(".#")
@@ -873,7 +873,8 @@ test "whatever the trouble and however long the path, a failure names its pictur
   })
 }
 
-test "so it does if a folder on the way is swapped for a link, at any moment" with scenarios {
+test "whenever a folder on the way is swapped for a link, a failure names its picture"
+    with scenarios {
   set_time_limit(120s)
   with_mug_and_vase(() => {
     write_file("photos/mugs/red/a.ppm", each(mug, vase))
@@ -896,7 +897,7 @@ test "so it does if a folder on the way is swapped for a link, at any moment" wi
   })
 }
 
-test "the other messages have their whole paths too" with scenarios {
+test "refusals and unlisted subfolders have their whole paths" with scenarios {
   with_drawings("brighten 25\n", [("{deep()}/locked/a", "#")], () => {
     expect run_command("{deep()} photos out") == refused("{deep()}: no such file or folder")
     expect run_command("look {deep()} out") == refused("{deep()}: no such file or folder")

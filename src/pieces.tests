@@ -41,7 +41,12 @@ test "wherever a piece ends in a pixel, the picture is the one that reading it w
   expect_whole_answer(each(look, []), file, each(16, 17, 18, 133, 134, 135, 136, 4096))
 }
 
-test "so it is for any recipe and size" (recipe: FewSteps, size: u8, lightest: u8, piece: u8) {
+test "any recipe and size gives the same picture in pieces as whole" (
+  recipe: FewSteps,
+  size: u8,
+  lightest: u8,
+  piece: u8,
+) {
   expect_whole_answer(recipe, picture("", 1 + Int(size), lightest), 100 + Int(piece))
 }
 
@@ -58,7 +63,7 @@ test "a picture that changes after it's opened isn't saved" {
   expect io.list_names("out").is_empty()
 }
 
-test "nor is one that's rewritten with as many bytes" {
+test "a picture that's rewritten with as many bytes isn't saved" {
   file = picture("", 40, each(100, 255))
   original = open_as_original(file, each(32, 4096)) else panic("it wasn't read in pieces")
   _ = tasks.sleep(1s)

@@ -68,7 +68,7 @@ test "a backdrop line may be in any place, and leaves the steps as they are" (ba
   expect parse(lines.join("\n")) == Recipe { steps: [:tone(:warm, 5), :mute(6)], backdrop }
 }
 
-test "it may have capitals and a comment" {
+test "a backdrop line may have capitals and a comment" {
   expect parse(" BackDrop\t1  EVERYWHERE# paper").backdrop
     == Backdrop { level: 1, is_everywhere: true }
   expect parse("backdrop 255 # everywhere") == Recipe { backdrop: Backdrop { level: 255 } }

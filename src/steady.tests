@@ -13,7 +13,7 @@ test "a file that stays as it is isn't waited for" {
   expect Clock.monotonic() - start < quiet_time
 }
 
-test "one that goes on being written is given up" {
+test "a file that goes on being written is given up" {
   folder = folder_with_picture()
   file = io.open_to_write("in/a.ppm")
   _ = tasks.all(
@@ -47,7 +47,7 @@ Restless is Disk {
   }
 }
 
-test "so is one that changes during every reading" {
+test "a file that changes during every reading is given up" {
   folder = folder_with_picture()
   with Disk = Restless {} {
     expect read(folder, "a.ppm") fails io.Error { reason: :changed, .. }

@@ -94,7 +94,7 @@ test "there's no way to a path that holds an original" {
   found.make_way(io.Folder.open_to_edit("in/.new"), "a.ppm")
 }
 
-test "nor to one below a subfolder that couldn't be listed" {
+test "there's no way to an original below a subfolder that couldn't be listed" {
   photos = photos_with(["mugs/blue/a.ppm"])
   file_details.chmod("in/mugs", 0)
   found = search_all(photos)
