@@ -464,7 +464,23 @@ test "no original is replaced, though one of PHOTOS and OUT is inside the other"
   })
 }
 
-test "nor is one that's hidden from the search by a subfolder that can't be listed" with scenarios {
+test "an original isn't replaced though it's below a subfolder that can't be listed"
+    with scenarios {
+  with_drawings("brighten 25\n", [("locked/new/a", "c"), ("photos/locked/new/a", "#")], () => {
+    file_details.chmod("photos/locked", 0x40)  // It can only be passed through.
+    expect run_command("look photos . --subfolders --replace") == CommandResult {
+      exit_code: 1,
+      stderr: "adjust: photos/locked: access is denied\n"
+        + not_replaced("photos/locked/new/a.ppm")
+        + "adjust: wrote 0 of 1 picture\n",
+    }
+
+    expect read_file("photos/locked/new/a.ppm") == drawn("c")
+  })
+}
+
+test "with subfolders, an OUT below a part of PHOTOS that can't be listed is refused"
+    with scenarios {
   with_drawings("brighten 25\n", [("a", "#"), ("b", "#"), ("locked/new/a", "c")], () => {
     file_details.chmod("photos/locked", 0x40)  // It can only be passed through.
     expect run_command("look photos photos/locked/new --subfolders --replace")
@@ -556,12 +572,28 @@ test "two runs at once can make the same folders" with scenarios {
 }
 
 test "whatever fails, the originals in an OUT that's inside PHOTOS stay" with scenarios {
+  with_drawings("brighten 25\n", [("a", "#"), ("mugs/blue/b", "c")], () => {
+    option = each("", "--replace")
+    simulate(() => {
+      if run_command("look photos photos/mugs/blue {option}").exit_code == 0 {
+        expect read_file("photos/mugs/blue/a.ppm") == drawn("B")
+      }
+    })
+
+    expect read_file("photos/a.ppm") == drawn("#")
+    expect read_file("photos/mugs/blue/b.ppm") == drawn("c")
+  })
+}
+
+// No fault gets a run past the refusal, so stet notes that none interrupted a write.
+test "whatever fails with subfolders, nothing is saved in an OUT inside PHOTOS" with scenarios {
   with_drawings("brighten 25\n", [("a", "#"), ("mugs/blue/a", "c")], () => {
+    before = everything()
     simulate(() => {
       _ = run_command("look photos photos/mugs/blue --subfolders --replace")
     })
 
-    expect read_file("photos/mugs/blue/a.ppm") == drawn("c")
+    expect everything() == before
   })
 }
 
