@@ -98,3 +98,21 @@ pub fn everything() -> List<(Text, List<u8>?)> {
 
 // This is more file operations than a run on one small picture makes.
 pub const most_operations = 60
+
+// A picture of one level, which takes several reads.
+pub fn plain_picture(is_text: Bool, comment: Str, level: u8) -> List<u8> {
+  if is_text {
+    concat(["P3 {comment}100 10 255\n", "{level} {level} {level}\n".repeat(1000)])
+  } else {
+    concat(["P6 {comment}100 40 255\n", List.filled(12_000, level)])
+  }
+}
+
+// These are few, so that drawn pictures often share a path, and one folder often holds another.
+pub table Place | path: Path {
+  top           | "shop"
+  mugs          | "shop/mugs"
+  nested        | "shop/mugs/mugs"
+  hidden        | "shop/.old"
+  elsewhere     | "out"
+}
