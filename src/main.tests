@@ -1,6 +1,8 @@
 // These tests run the real main, from start to end. Those of each rule are in scenes/.
 import server/scenarios { CommandResult, read_file, run_command, write_file }
-import ./scenes/helpers { mug, plain_picture, refused, vase, with_drawings, with_mug_and_vase }
+import ./scenes/helpers {
+  eased, mug, plain_picture, refused, vase, with_drawings, with_mug_and_vase,
+}
 
 test "every picture is adjusted, and the originals stay" with scenarios {
   with_mug_and_vase(() => {
@@ -9,6 +11,26 @@ test "every picture is adjusted, and the originals stay" with scenarios {
     expect read_file("out/vase.PPM") == "P6\n2 1\n255\n22?KXd"
     expect read_file("out/prices.txt") is none
     expect read_file("in/mug.ppm") == mug and read_file("in/vase.PPM") == vase
+  })
+}
+
+test "a recipe may have every step, however it's spelled" with scenarios {
+  recipe_text = "# Spring\r\ndarken 10\r\nBrighten 30%\r\nWARM 20  # a little\r\n\r\n"
+    + "contrast 30\r\nmute 25%\r\ncool 5\r\nsoften 10\r\nbrighten 10\r\n"
+  with_drawings(recipe_text, [], () => {
+    write_file(
+      "photos/plate.ppm",
+      "P3\n4 1\n255\n228 226 222\n200 205 215\n50 70 130\n255 255 255\n",
+    )
+    write_file("photos/red.ppm", "P3\n2 1\n255\n250 40 30\n255 255 255\n")
+    expect run_command("look photos out") == CommandResult {
+      stdout: eased("plate.ppm", 37, 2),
+      stderr: "adjust: wrote 2 of 2 pictures\n",
+    }
+
+    expect read_file("out/plate.ppm")
+      == "P3\n4 1\n255\n255 255 254\n233 235 245\n56 71 123\n255 255 255\n"
+    expect read_file("out/red.ppm") == "P3\n2 1\n255\n235 65 54\n255 255 255\n"
   })
 }
 

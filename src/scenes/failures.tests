@@ -32,6 +32,25 @@ test "a picture that can't be saved is reported" with scenarios {
   })
 }
 
+test "each picture that fails is given its own reason" with scenarios {
+  with_drawings("brighten 25\n", [("front", "a#"), ("set.ppm/a", "a#"), ("side", "a#")], () => {
+    write_file("photos/deep.ppm", "P3\n1 1\n65535\n1 2 3\n")
+    write_file("photos/double.ppm", drawn("a#").repeat(2))
+    write_file("out/side.ppm/note", "a folder is in the way\n")
+    expect run_command("look photos out") == CommandResult {
+      exit_code: 1,
+      stdout: eased("front.ppm", 58, 1),
+      stderr: "adjust: photos/deep.ppm: its maximum value isn't 255\n"
+        + "adjust: photos/double.ppm: it goes on after its last pixel\n"
+        + "adjust: photos/set.ppm: it's a folder\n"
+        + "adjust: out/side.ppm: it's a folder\n"
+        + "adjust: wrote 1 of 5 pictures\n",
+    }
+
+    expect paths_in("out") == ["front.ppm", "side.ppm", "side.ppm/note"]
+  })
+}
+
 test "warnings and failures have the picture's path" with scenarios {
   rows: List<(Str, Str)> = [
     ("spring/plates/top", ".a."),

@@ -79,7 +79,8 @@ pub fn with_earlier_result(scene: fn()) {
 
 // A line of the list.
 pub fn eased(path: Str, strength: Int, burned: Int, allowed: Int = 0) -> Text {
-  "{path}: brightening reduced to {strength}% (burned pixels: {burned} at 100%, {allowed} allowed)\n"
+  "{path}: brightening reduced to {strength}% "
+    + "(burned pixels: {burned.with_commas()} at 100%, {allowed} allowed)\n"
 }
 
 pub fn refused(message: Str) -> CommandResult {

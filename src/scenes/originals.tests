@@ -8,7 +8,7 @@ import ./helpers {
 
 test "the originals' folder can't be the output" with scenarios {
   with_mug_and_vase(() => {
-    expect run_command("look in {each("in", "./in/", "in/../in")}")
+    expect run_command("look in {each("in", "./in/", "in/../in")} {each("", "--replace")}")
       == refused("PHOTOS and OUT are one folder, so the originals would be lost")
     expect read_file("in/mug.ppm") == mug
   })
@@ -114,6 +114,27 @@ test "no original is replaced, though one of PHOTOS and OUT is inside the other"
 
     photos = io.Folder.open_to_read("photos")
     expect names.all(name => photos.read_text(name) == original)
+  })
+}
+
+// README.md gives this as a limit.
+test "with PHOTOS inside OUT, a picture is saved at a free path inside PHOTOS" with scenarios {
+  with_drawings("brighten 25\n", [], () => {
+    for (name, row) in [("a", "a#"), ("photos/a", "b#"), ("photos/b", ".#")] {
+      write_file("shop/photos/{name}.ppm", drawn(row))
+    }
+
+    expect run_command("look shop/photos shop --subfolders --replace") == CommandResult {
+      exit_code: 1,
+      stdout: eased("a.ppm", 58, 1) + eased("photos/b.ppm", 24, 1),
+      stderr: not_replaced("shop/photos/a.ppm") + "adjust: wrote 2 of 3 pictures\n",
+    }
+
+    expect read_file("shop/photos/a.ppm") == drawn("a#")
+    expect run_command("look shop/photos check") == CommandResult {
+      stdout: eased("a.ppm", 58, 1) + eased("b.ppm", 0, 1),
+      stderr: "adjust: wrote 2 of 2 pictures\n",
+    }
   })
 }
 

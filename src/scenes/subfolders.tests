@@ -1,6 +1,7 @@
 // With --subfolders, each picture is found at any depth, and saved at the same path under OUT.
 import file_details
 import io
+import system
 import server/scenarios { CommandResult, read_file, run_command, write_file }
 import ./helpers { drawn, eased, mug, paths_in, refused, with_drawings }
 
@@ -89,6 +90,30 @@ test "a subfolder that can't be listed is named, and isn't counted" with scenari
     expect run_command("look photos/b again --subfolders") == CommandResult {
       exit_code: 1,
       stderr: "adjust: photos/b/locked.ppm: access is denied\nadjust: wrote 0 of 0 pictures\n",
+    }
+  })
+}
+
+test "unlisted subfolders are named in order among the failures" with scenarios {
+  with_drawings("brighten 25\n", [], () => {
+    // Each is either a folder or a damaged picture. They aren't found in this order.
+    paths: List<Text> = ["a-b.ppm", "a.ppm", "a/b.ppm", "a/c/d.ppm", "b.ppm"]
+    var messages = "", picture_count = 0
+    for path in paths {
+      if each(true, false) {
+        write_file("photos/{path}/a.ppm", mug)
+        file_details.chmod(system.any_path("photos/{path}"), 0)
+        messages.add("adjust: photos/{path}: access is denied\n")
+      } else {
+        write_file("photos/{path}", "P6 2 2 255 abc")
+        messages.add("adjust: photos/{path}: it ends before its last pixel\n")
+        picture_count += 1
+      }
+    }
+
+    expect run_command("look photos out --subfolders") == CommandResult {
+      exit_code: 1,
+      stderr: messages + "adjust: wrote 0 of {picture_count.with_noun("picture", "pictures")}\n",
     }
   })
 }
