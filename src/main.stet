@@ -5,15 +5,15 @@
 import cli
 import cores
 import io
-import printf
 import runtime
 import system
 import tasks
 import ./backdrop { NoProduct }
-import ./highlights { Allowance, Easing }
+import ./highlights { Allowance }
 import ./pieces { Original }
 import ./ppm
 import ./recipe { Recipe }
+import ./report { Outcome, describe, print_message }
 import ./steady
 import ./tree { Found, OriginalInTheWay }
 import ./whole
@@ -58,12 +58,6 @@ type Batch {
 
 type CannotStart { message: Text }
 
-type Outcome =
-  | written(easing: Easing?, warning: Text?)
-  | failed(message: Text)
-  | unlisted(message: Text)  // It's a subfolder, so it doesn't count as a picture.
-
-const some_failed_code = 1
 const cannot_start_code = 2
 
 fn read_recipe(file: cli.File) -> Recipe {
@@ -175,9 +169,6 @@ spec fn Batch.has_made_way(self, name: Str) -> Bool {
         identical(found, @found) and identical(folder, @out) and path == name
       })
 }
-
-// The error's own text won't do, since it cuts a long path off.
-fn describe(error: io.Error) -> Text { "{error.path}: {error.reason}" }
 
 // The error may name a link that's on the way to the picture, in PHOTOS or in OUT.
 fn Batch.failed_by(self, name: Str, error: io.Error) -> Outcome {
@@ -339,68 +330,6 @@ fn Batch.adjust_all(self) -> List<Outcome> {
   indexes.map(index => second[index] else @adjust_alone(names[index]))
 }
 
-fn print_message(message: Str) { Log.line("adjust: {system.unquoted_line(message)}") }
-
-fn easing_line(name: Str, easing: Easing) -> Text {
-  "{printf.replace_control_chars(name)}: brightening reduced to {easing.strength}% "
-    + "(burned pixels: {easing.burned_in_full.with_commas()} at 100%, "
-    + "{easing.allowed.with_commas()} allowed)"
-}
-
-spec fn eased_indexes(outcomes: [Outcome]) -> [Int] {
-  range_list(0, outcomes.size).filter(index => outcomes[index] is :written(some(_), _))
-}
-
-proof fn eased_take_turns(outcomes: [Outcome], index: Int) {
-  require 0 <= index < outcomes.size
-
-  spec earlier = range_list(0, index).count(at => outcomes[at] is :written(some(_), _))
-  claim if outcomes[index] is :written(some(_), _) { eased_indexes(outcomes).get(earlier) == index }
-
-  prove range_list(0, outcomes.size)
-    == range_list(0, index) + [index] + range_list(index + 1, outcomes.size)
-}
-
-// Prints what became of the pictures, and returns the exit code.
-fn report(names: [Text], outcomes: [Outcome]) -> u8 {
-  require names.size == outcomes.size
-
-  // The list has a line for each picture that was eased, in order, and no other.
-  claim Console.print.calls.size == eased_indexes(outcomes).size
-  claim before Console.print(line) {
-    eased_indexes(outcomes).get(Console.print.calls.size) is some(index)
-      and outcomes.get(index) is some(:written(some(easing), _))
-      and names.get(index) is some(name)
-      and line == easing_line(name, easing)
-  }
-
-  // Every picture that wasn't written is reported, and so is every subfolder that wasn't listed.
-  claim every outcome in outcomes {
-    if outcome is :failed(message) | :unlisted(message) { print_message(message) called }
-  }
-
-  claim (result == 0) == outcomes.all(outcome => outcome is :written(_, _))
-
-  for index, outcome in outcomes {
-    invariant Console.print.calls.size
-      == range_list(0, index).count(at => outcomes[at] is :written(some(_), _))
-
-    proof eased_take_turns(outcomes, index)
-    match outcome {
-      :written(easing, warning) => {
-        if easing is some(reduced) { Console.print(easing_line(names[index], reduced)) }
-        if warning is some(message) { print_message(message) }
-      }
-      :failed(message) | :unlisted(message) => print_message(message)
-    }
-  }
-
-  written = outcomes.count(outcome => outcome is :written(_, _))
-  pictures = outcomes.count(outcome => outcome is not :unlisted(_))
-  print_message("wrote {written.with_commas()} of {pictures.with_noun("picture", "pictures")}")
-  if written == outcomes.size { 0 } else { some_failed_code }
-}
-
 pub fn main() -> u8 {
   // The batch that was asked for is the one that's run, and its outcomes are the ones reported.
   claim before prepare(given) {
@@ -411,12 +340,12 @@ pub fn main() -> u8 {
     any prepare returned prepared { identical(run, prepared) }
   }
 
-  claim before report(names, outcomes) {
+  claim before report.print(names, outcomes) {
     any Batch.adjust_all(run) returned results { names == run.found.names and outcomes == results }
   }
 
-  claim every report returned code { result == code }
-  claim after Batch.adjust_all returned _ { report called }
+  claim every report.print returned code { result == code }
+  claim after Batch.adjust_all returned _ { report.print called }
 
   options = cli.read<Options>("adjust") catch e { return cli.report(e) }
   batch = prepare(options) catch e {
@@ -428,5 +357,5 @@ pub fn main() -> u8 {
     return cannot_start_code
   }
 
-  report(batch.found.names, batch.adjust_all())
+  report.print(batch.found.names, batch.adjust_all())
 }

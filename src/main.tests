@@ -1,5 +1,6 @@
 // These tests run the real main, from start to end. Those of each rule are in scenes/.
 import server/scenarios { CommandResult, read_file, run_command, write_file }
+import ./highlights { Easing }
 import ./scenes/helpers {
   eased, mug, plain_picture, refused, vase, with_drawings, with_mug_and_vase,
 }
