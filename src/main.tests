@@ -1,9 +1,6 @@
 // These tests run the real main, from start to end. Those of each rule are in scenes/.
 import server/scenarios { CommandResult, read_file, run_command, write_file }
-import ./highlights { Easing }
-import ./scenes/helpers {
-  eased, mug, plain_picture, refused, vase, with_drawings, with_mug_and_vase,
-}
+import ./scenes/helpers { eased, mug, refused, vase, with_drawings, with_mug_and_vase }
 
 test "every picture is adjusted, and the originals stay" with scenarios {
   with_mug_and_vase(() => {
@@ -95,56 +92,4 @@ test "a second backdrop line stops the run" with scenarios {
       == refused("look, line 3: a recipe can have only one backdrop line")
     expect read_file("out/box.ppm") is none
   })
-}
-
-test "a picture that changes once it's opened is read again, and listed by what it then holds"
-    with Fs, Disk, FileInfo, FileControl = system.FakeDisk.new() {
-  Fs.files["in/plate.ppm"] = concat(["P6 1 1 255 ", [100, 100, 100]])
-  before = io.open("in/plate.ppm").stat()
-  _ = tasks.sleep(1s)
-  io.open_to_write("in/plate.ppm").write_at(11, [240, 240, 240])
-  batch = Batch {
-    recipe: Recipe { steps: [:tone(:brighten, 25)] },
-    allowance: 0,
-    photos: io.Folder.open_to_read("in"),
-    out: io.Folder.open_or_create("out"),
-    subfolders: false,
-    found: Found { names: ["plate.ppm"] },
-  }
-
-  Disk.stat_file.answer_next(:ok(before))
-  expect batch.adjust_all()
-    == [:written(Easing { strength: 24, burned_in_full: 1, allowed: 0 }, none)]
-  expect io.read("out/plate.ppm") == concat(["P6 1 1 255 ", [254, 254, 254]])
-}
-
-test "a retouch that starts once a picture is open, and takes a while, is waited for"
-    with Fs, Disk, FileInfo, FileControl = system.FakeDisk.new() {
-  Fs.files["in/a.ppm"] = plain_picture(false, "", 100)
-  (before, retouched) = (io.open("in/a.ppm").stat(), plain_picture(false, "", 150))
-  batch = Batch {
-    recipe: recipe.parse("brighten 25\n{each("", "backdrop 235")}"),
-    allowance: 0,
-    photos: io.Folder.open_to_read("in"),
-    out: io.Folder.open_or_create("out"),
-    subfolders: false,
-    found: Found { names: ["a.ppm"] },
-  }
-
-  (file, writes) = (io.open_to_write("in/a.ppm"), each(2, 25))
-  _ = tasks.sleep(1s)
-  file.write_at(0, retouched[..retouched.size / writes])
-  Disk.stat_file.answer_next(:ok(before))
-  (outcomes, _) = tasks.all(
-    () => batch.adjust_all(),
-    () => {
-      for done in 2..=writes {
-        _ = tasks.sleep(200ms)
-        file.write_at(0, retouched[..retouched.size * done / writes])
-      }
-    },
-  )
-
-  expect outcomes is [:written(none, _)]
-  expect io.read("out/a.ppm") == plain_picture(false, "", 188)
 }

@@ -1,0 +1,135 @@
+// Adjusts one of a batch's pictures, either in pieces or whole, and says what became of it.
+import io
+import runtime
+import ./backdrop { NoProduct }
+import ./highlights { Allowance }
+import ./pieces { Original }
+import ./ppm
+import ./recipe { Recipe }
+import ./report { Outcome, describe }
+import ./steady
+import ./tree { Found, OriginalInTheWay }
+import ./whole
+
+// Everything that's settled before the first picture is touched.
+pub data Batch {
+  recipe: Recipe,
+  allowance: Allowance,
+  photos: io.Folder,
+  out: io.Folder,
+  subfolders: Bool,
+  found: Found,
+}
+
+// This comes just before each save, so that a damaged picture leaves no empty folder.
+fn Batch.make_way(self, name: Str) {
+  claim if not @subfolders {
+    succeeds == not @found.unchecked.has(name) and io.Folder.make_folders never called
+  }
+
+  if @found.unchecked.get(name) is some(reason) { fail @out.error(name, reason) }
+  if @subfolders { @found.make_way(@out, name) }
+}
+
+spec fn Batch.has_made_way(self, name: Str) -> Bool {
+  not @found.unchecked.has(name)
+    and (not @subfolders
+      or any Found.make_way(found, folder, path) returned _ {
+        identical(found, @found) and identical(folder, @out) and path == name
+      })
+}
+
+// The error may name a link that's on the way to the picture, in PHOTOS or in OUT.
+fn Batch.failed_by(self, name: Str, error: io.Error) -> Outcome {
+  paths = [@photos.name_of(name), @out.name_of(name)]
+  path = paths.first_where(picture => picture.starts_with("{error.path}/")) else error.path
+  :failed(describe(io.Error { ..error, path }))
+}
+
+fn Batch.refuse_to_replace(self, name: Str) -> Outcome {
+  :failed("{@out.name_of(name)}: it's one of the originals, so it can't be replaced")
+}
+
+// Returns none if there's no room for the picture's survey just now, or if it has to be read whole.
+// That goes for one that changes meanwhile too, since reading it whole tries again until it's
+// steady. And if there's a backdrop line, any pixel may turn out to depend on the last row.
+pub fn Batch.adjust_in_pieces(self, name: Str) -> Outcome? {
+  claim never panics
+  claim before Original.open(folder, path) { identical(folder, @photos) and path == name }
+  claim before Original.adjust(_, steps, allowance, folder, path) {
+    Recipe { steps } == @recipe
+      and allowance == @allowance
+      and identical(folder, @out)
+      and path == name
+  }
+
+  claim before Original.adjust(_) { @has_made_way(name) }
+  claim every Original.adjust returned saved {
+    result is some(:written(easing, none)) and easing == saved.easing
+  }
+
+  claim result is none | some(:failed(_)) or Original.adjust returned _
+
+  if @recipe.backdrop is not none { return none }
+
+  {
+    original = try Original.open(@photos, name)
+
+    // Running out of memory here would end the program. `tasks.isolated` would prevent that too,
+    // but it hands each read and write to another thread, and a batch takes half as long again.
+    survey_bytes = try Size.of(highlights.survey_bytes(@allowance, original.pixel_count()))
+    _room = try runtime.reserve(survey_bytes)
+    @make_way(name)
+    {
+      some(:written(original.adjust(@recipe.steps, @allowance, @out, name).easing, none))
+    } catch io.Error { reason: :changed, .. } {
+      steady.wait(@photos, name)
+      none
+    }
+  } catch e {
+    match e {
+      io.Error(error) => @failed_by(name, error)
+      OriginalInTheWay(_) => @refuse_to_replace(name)
+    }
+  }
+}
+
+pub fn Batch.adjust_whole(self, name: Str) -> Outcome {
+  claim never panics
+  claim before steady.read(folder, path) { identical(folder, @photos) and path == name }
+  claim before whole.adjust(given, allowance, original) {
+    given == @recipe and allowance == @allowance and last steady.read returned original
+  }
+
+  claim before io.Folder.save(folder, path, bytes) {
+    identical(folder, @out)
+      and path == name
+      and last whole.adjust returned adjusted
+      and adjusted.file == bytes
+  }
+
+  claim before io.Folder.save(_) { @has_made_way(name) }
+  claim if result is :written(easing, warning) {
+    io.Folder.save returned _
+      and last whole.adjust returned adjusted
+      and easing == adjusted.easing
+      and (warning is none) == (adjusted.doubt is none)
+  } else {
+    io.Folder.save never returned _
+  }
+
+  {
+    adjusted = whole.adjust(@recipe, @allowance, steady.read(@photos, name))
+    @make_way(name)
+    @out.save(name, adjusted.file)
+    warning = adjusted.doubt.map(doubt => "{@photos.name_of(name)}: {doubt.message()}")
+    :written(adjusted.easing, warning)
+  } catch e {
+    match e {
+      io.Error(error) => @failed_by(name, error)
+      ppm.Problem(problem) => :failed("{@photos.name_of(name)}: {problem.message}")
+      NoProduct(_) => :failed("{@photos.name_of(name)}: the whole picture is backdrop")
+      OriginalInTheWay(_) => @refuse_to_replace(name)
+    }
+  }
+}
