@@ -50,10 +50,14 @@ fn Batch.refuse_to_replace(self, name: Str) -> Outcome {
   :failed("{@out.name_of(name)}: it's one of the originals, so it can't be replaced")
 }
 
-// Returns none if there's no room for the picture's survey just now, or if it has to be read whole.
-// That goes for one that changes meanwhile too, since reading it whole tries again until it's
-// steady. And if there's a backdrop line, any pixel may turn out to depend on the last row.
-pub fn Batch.adjust_in_pieces(self, name: Str) -> Outcome? {
+// Why a picture wasn't done in pieces. Nothing is known to be wrong with it, so it needs another
+// try.
+pub type PutOff =
+  | needs_whole  // It's text or damaged, its header is long, or the recipe has a backdrop line.
+  | no_room      // There isn't enough memory for its survey just now.
+  | changed      // It was rewritten meanwhile, and has now settled.
+
+pub fn Batch.adjust_in_pieces(self, name: Str) -> Outcome fails PutOff {
   claim never panics
   claim before Original.open(folder, path) { identical(folder, @photos) and path == name }
   claim before Original.adjust(_, steps, allowance, folder, path) {
@@ -65,31 +69,33 @@ pub fn Batch.adjust_in_pieces(self, name: Str) -> Outcome? {
 
   claim before Original.adjust(_) { @has_made_way(name) }
   claim every Original.adjust returned saved {
-    result is some(:written(easing, none)) and easing == saved.easing
+    succeeds and result is :written(easing, none) and easing == saved.easing
   }
 
-  claim result is none | some(:failed(_)) or Original.adjust returned _
+  claim fails or result is :failed(_) or Original.adjust returned _
 
-  if @recipe.backdrop is not none { return none }
+  // Whether a pixel is backdrop may turn out to depend on the last row.
+  if @recipe.backdrop is not none { fail PutOff.needs_whole }
 
   {
-    original = try Original.open(@photos, name)
+    original = Original.open(@photos, name) else fail PutOff.needs_whole
 
     // Running out of memory here would end the program. `tasks.isolated` would prevent that too,
     // but it hands each read and write to another thread, and a batch takes half as long again.
-    survey_bytes = try Size.of(highlights.survey_bytes(@allowance, original.pixel_count()))
-    _room = try runtime.reserve(survey_bytes)
+    survey_bytes = highlights.survey_bytes(@allowance, original.pixel_count())
+    _room = runtime.reserve(Size.of(survey_bytes) else fail PutOff.no_room) else fail PutOff.no_room
     @make_way(name)
     {
-      some(:written(original.adjust(@recipe.steps, @allowance, @out, name).easing, none))
+      :written(original.adjust(@recipe.steps, @allowance, @out, name).easing, none)
     } catch io.Error { reason: :changed, .. } {
       steady.wait(@photos, name)
-      none
+      fail PutOff.changed
     }
   } catch e {
     match e {
       io.Error(error) => @failed_by(name, error)
       OriginalInTheWay(_) => @refuse_to_replace(name)
+      PutOff(reason) => fail reason
     }
   }
 }

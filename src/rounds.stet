@@ -1,24 +1,9 @@
-// Shares a batch's pictures among the cores.
+// Takes a batch's pictures through three rounds. Each round takes only those that have no outcome
+// yet, and can give each of them more memory than the one before.
 import cores
 import tasks
-import ./batch { Batch }
+import ./batch { Batch, PutOff }
 import ./report { Outcome, describe }
-
-// Running out of memory makes this fail, and doesn't end the program.
-fn adjust_isolated(batch: Batch, name: Str) -> Outcome {
-  tasks.isolated(() => batch.adjust_whole(name))
-}
-
-// Returns none if memory ran out, which may be the doing of the pictures on the other cores.
-fn adjust_beside_others(batch: Batch, name: Str) -> Outcome? {
-  some(adjust_isolated(batch, name)) catch tasks.StopReport(_) { none }
-}
-
-fn adjust_alone(batch: Batch, name: Str) -> Outcome {
-  (batch.adjust_in_pieces(name) else adjust_isolated(batch, name)) catch stop {
-    :failed("{batch.photos.name_of(name)}: {stop}")
-  }
-}
 
 // Returns none if the name is a picture's.
 fn as_unlisted(batch: Batch, name: Str) -> Outcome? {
@@ -34,7 +19,7 @@ fn Worklist.next(edit self) -> Size? {
   @taken - 1
 }
 
-fn Worklist.record(edit self, index: Size, take outcome: Outcome?) { @outcomes[index] = outcome }
+fn Worklist.record(edit self, index: Size, take outcome: Outcome) { @outcomes[index] = outcome }
 
 fn Worklist.results(self) -> List<Outcome?> { @outcomes }
 
@@ -45,16 +30,20 @@ locked port Work = Worklist { next, record, results }
 const spare_workers = 4
 const most_workers = 256  // This limit comes from `cores.each`.
 
-fn adjust_all_in_pieces(batch: Batch) -> List<Outcome?> {
+// Does many pictures at once, in pieces. One that's put off is left for the second round, which
+// suits each reason, since a whole reading reserves nothing and is repeated until it's steady.
+fn first_round(batch: Batch) -> List<Outcome?> {
   names = batch.found.names
   worker_count = min(cores.count() + spare_workers, min(names.size, most_workers))
   with Work = Worklist { outcomes: List.filled(names.size, none) } {
     cores.each(worker_count, _ => {
       while Work.next() is some(index) {
-        Work.record(
-          index,
-          as_unlisted(batch, names[index]) else batch.adjust_in_pieces(names[index]),
-        )
+        outcome = (as_unlisted(batch, names[index])
+            else batch.adjust_in_pieces(names[index])) catch PutOff(_) {
+          continue
+        }
+
+        Work.record(index, outcome)
       }
     })
 
@@ -62,14 +51,37 @@ fn adjust_all_in_pieces(batch: Batch) -> List<Outcome?> {
   }
 }
 
-// Whole pictures take a lot of memory, so they come afterward, and only one to a core. A picture
-// fails for want of memory only once it has had all of it.
+// Reads pictures whole, and so only one to a core. One that runs out of memory is left for the
+// third round, since the pictures on the other cores may be to blame. With `tasks.isolated`, that
+// doesn't end the program.
+fn second_round(batch: Batch, earlier: [Outcome?]) -> List<Outcome?> {
+  names = batch.found.names
+  cores.map(List.filled_by(names.size, index => index), index => {
+    if earlier[index] is some(outcome) { return outcome }
+    some(tasks.isolated(() => batch.adjust_whole(names[index]))) catch tasks.StopReport(_) { none }
+  })
+}
+
+// Does one picture at a time, in pieces if it can. So a picture fails for want of memory only once
+// it has had all of it.
+fn third_round(batch: Batch, earlier: [Outcome?]) -> List<Outcome> {
+  names = batch.found.names
+  List.filled_by(names.size, index => {
+    if earlier[index] is some(outcome) { return outcome }
+    name = names[index]
+    batch.adjust_in_pieces(name) catch PutOff(_) {
+      tasks.isolated(() => batch.adjust_whole(name)) catch stop {
+        :failed("{batch.photos.name_of(name)}: {stop}")
+      }
+    }
+  })
+}
+
+// Returns each picture's outcome, in the order of their names.
 pub fn adjust_all(batch: Batch) -> List<Outcome> {
   claim result.size == batch.found.names.size
 
-  names = batch.found.names
-  indexes = List.filled_by(names.size, index => index)
-  first = adjust_all_in_pieces(batch)
-  second = cores.map(indexes, index => first[index] else adjust_beside_others(batch, names[index]))
-  indexes.map(index => second[index] else adjust_alone(batch, names[index]))
+  first = first_round(batch)
+  second = second_round(batch, first)
+  third_round(batch, second)
 }
