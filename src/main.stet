@@ -36,8 +36,12 @@ pub fn main() -> u8 {
     any prepare returned prepared { identical(run, prepared) }
   }
 
-  claim before report.print(names, outcomes) {
-    any adjust_all(run) returned results { names == run.found.names and outcomes == results }
+  claim before report.print(names, outcomes, unlisted) {
+    any adjust_all(run) returned results {
+      names == run.found.pictures
+        and outcomes == results
+        and identical(unlisted, run.found.unlisted)
+    }
   }
 
   claim every report.print returned code { result == code }
@@ -53,5 +57,5 @@ pub fn main() -> u8 {
     return cannot_start_code
   }
 
-  report.print(batch.found.names, adjust_all(batch))
+  report.print(batch.found.pictures, adjust_all(batch), batch.found.unlisted)
 }

@@ -6,11 +6,9 @@ import io
 import printf
 import system
 import ./highlights { Easing }
+import ./tree { Unlisted }
 
-pub type Outcome =
-  | written(easing: Easing?, warning: Text?)
-  | failed(message: Text)
-  | unlisted(message: Text)  // It's a subfolder, so it doesn't count as a picture.
+pub type Outcome = written(easing: Easing?, warning: Text?) | failed(message: Text)
 
 const some_failed_code = 1
 
@@ -29,8 +27,9 @@ spec fn eased_indexes(outcomes: [Outcome]) -> [Int] {
   range_list(0, outcomes.size).filter(index => outcomes[index] is :written(some(_), _))
 }
 
-// Prints what became of the pictures, and returns the exit code.
-pub fn print(names: [Text], outcomes: [Outcome]) -> u8 {
+// Prints what became of the pictures, with each unlisted subfolder in its place among them. Returns
+// the exit code.
+pub fn print(names: [Text], outcomes: [Outcome], unlisted: [Unlisted]) -> u8 {
   require names.size == outcomes.size
 
   // The list has a line for each picture that was eased, in order, and no other.
@@ -44,14 +43,22 @@ pub fn print(names: [Text], outcomes: [Outcome]) -> u8 {
 
   // Every picture that wasn't written is reported, and so is every subfolder that wasn't listed.
   claim every outcome in outcomes {
-    if outcome is :failed(message) | :unlisted(message) { print_message(message) called }
+    if outcome is :failed(message) { print_message(message) called }
   }
 
-  claim (result == 0) == outcomes.all(outcome => outcome is :written(_, _))
+  claim every folder in unlisted { print_message(describe(folder.error)) called }
+  claim (result == 0)
+    == (unlisted.is_empty() and outcomes.all(outcome => outcome is :written(_, _)))
 
+  var reported: Size = 0
   for index, outcome in outcomes {
     invariant Console.print.calls.size
       == range_list(0, index).count(at => outcomes[at] is :written(some(_), _))
+
+    while reported < unlisted.size and unlisted[reported].name < names[index] {
+      print_message(describe(unlisted[reported].error))
+      reported += 1
+    }
 
     proof eased_take_turns(outcomes, index)
     match outcome {
@@ -59,12 +66,13 @@ pub fn print(names: [Text], outcomes: [Outcome]) -> u8 {
         if easing is some(reduced) { Console.print(easing_line(names[index], reduced)) }
         if warning is some(message) { print_message(message) }
       }
-      :failed(message) | :unlisted(message) => print_message(message)
+      :failed(message) => print_message(message)
     }
   }
 
+  for folder in unlisted[reported..] { print_message(describe(folder.error)) }
+
   written = outcomes.count(outcome => outcome is :written(_, _))
-  pictures = outcomes.count(outcome => outcome is not :unlisted(_))
-  print_message("wrote {written.with_commas()} of {pictures.with_noun("picture", "pictures")}")
-  if written == outcomes.size { 0 } else { some_failed_code }
+  print_message("wrote {written.with_commas()} of {outcomes.size.with_noun("picture", "pictures")}")
+  if written == outcomes.size and unlisted.is_empty() { 0 } else { some_failed_code }
 }

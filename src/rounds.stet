@@ -3,12 +3,7 @@
 import cores
 import tasks
 import ./batch { Batch, PutOff }
-import ./report { Outcome, describe }
-
-// Returns none if the name is a picture's.
-fn as_unlisted(batch: Batch, name: Str) -> Outcome? {
-  :unlisted(describe(try batch.found.unlisted.get(name)))
-}
+import ./report { Outcome }
 
 // Hands each picture to one worker, and keeps what became of it.
 type Worklist { outcomes: List<Outcome?>, taken: Size = 0 }
@@ -33,16 +28,12 @@ const most_workers = 256  // This limit comes from `cores.each`.
 // Does many pictures at once, in pieces. One that's put off is left for the second round, which
 // suits each reason, since a whole reading reserves nothing and is repeated until it's steady.
 fn first_round(batch: Batch) -> List<Outcome?> {
-  names = batch.found.names
+  names = batch.found.pictures
   worker_count = min(cores.count() + spare_workers, min(names.size, most_workers))
   with Work = Worklist { outcomes: List.filled(names.size, none) } {
     cores.each(worker_count, _ => {
       while Work.next() is some(index) {
-        outcome = (as_unlisted(batch, names[index])
-            else batch.adjust_in_pieces(names[index])) catch PutOff(_) {
-          continue
-        }
-
+        outcome = batch.adjust_in_pieces(names[index]) catch PutOff(_) { continue }
         Work.record(index, outcome)
       }
     })
@@ -55,7 +46,7 @@ fn first_round(batch: Batch) -> List<Outcome?> {
 // third round, since the pictures on the other cores may be to blame. With `tasks.isolated`, that
 // doesn't end the program.
 fn second_round(batch: Batch, earlier: [Outcome?]) -> List<Outcome?> {
-  names = batch.found.names
+  names = batch.found.pictures
   cores.map(List.filled_by(names.size, index => index), index => {
     if earlier[index] is some(outcome) { return outcome }
     some(tasks.isolated(() => batch.adjust_whole(names[index]))) catch tasks.StopReport(_) { none }
@@ -65,7 +56,7 @@ fn second_round(batch: Batch, earlier: [Outcome?]) -> List<Outcome?> {
 // Does one picture at a time, in pieces if it can. So a picture fails for want of memory only once
 // it has had all of it.
 fn third_round(batch: Batch, earlier: [Outcome?]) -> List<Outcome> {
-  names = batch.found.names
+  names = batch.found.pictures
   List.filled_by(names.size, index => {
     if earlier[index] is some(outcome) { return outcome }
     name = names[index]
@@ -79,7 +70,7 @@ fn third_round(batch: Batch, earlier: [Outcome?]) -> List<Outcome> {
 
 // Returns each picture's outcome, in the order of their names.
 pub fn adjust_all(batch: Batch) -> List<Outcome> {
-  claim result.size == batch.found.names.size
+  claim result.size == batch.found.pictures.size
 
   first = first_round(batch)
   second = second_round(batch, first)

@@ -15,7 +15,7 @@ fn batch_of(name: Str, recipe_text: Str) -> Batch {
     photos: io.Folder.open_to_read("in"),
     out: io.Folder.open_or_create("out"),
     subfolders: false,
-    found: Found { names: [name] },
+    found: Found { pictures: [name] },
   }
 }
 

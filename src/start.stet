@@ -71,7 +71,7 @@ pub fn prepare(options: Options) -> Batch {
   parsed = read_recipe(options.recipe)
   photos = io.Folder.open_to_read(options.photos.path())
   var found = if options.subfolders { tree.search_all(photos) } else { tree.search_top(photos) }
-  if found.names.is_empty() {
+  if found.pictures.is_empty() and found.unlisted.is_empty() {
     fail CannotStart { message: "{photos.name} has no .ppm pictures" }
   }
 

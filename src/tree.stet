@@ -8,9 +8,13 @@ pub data FolderId { device: Int, inode: Int }
 
 fn id_of(stat: io.Stat) -> FolderId { FolderId { device: stat.device, inode: stat.inode } }
 
+// A subfolder that couldn't be listed, or a name that couldn't be looked up and may be one.
+pub data Unlisted { name: Text, error: io.Error }
+
+// Both lists are in order of their names.
 pub data Found {
-  names: List<Text> = [],                 // The pictures and the unlisted subfolders, in order.
-  unlisted: Map<Text, io.Error> = Map(),  // Why each of those subfolders couldn't be listed.
+  pictures: List<Text> = [],
+  unlisted: List<Unlisted> = [],
   folders: Set<FolderId> = Set(),         // The folders that hold the originals.
   unchecked: Map<Text, FsError> = Map(),  // Pictures whose paths in OUT couldn't be looked up.
 }
@@ -23,7 +27,7 @@ fn is_picture_name(name: Str) -> Bool {
 }
 
 pub fn search_top(photos: io.Folder) -> Found {
-  Found { names: photos.list_names().filter(name => is_picture_name(name)) }
+  Found { pictures: photos.list_names().filter(name => is_picture_name(name)) }
 }
 
 // Fails only if PHOTOS itself can't be listed. It doesn't use `io.Folder.walk`, which gives up on a
@@ -33,10 +37,13 @@ pub fn search_all(photos: io.Folder) -> Found {
   if photos.stat() is some(stat) { found.folders.add(id_of(stat)) }
   var waiting = found.search(photos, "")
   while waiting.pop() is some(folder) {
-    waiting.append(found.search(photos, folder)) catch error { found.add_unlisted(folder, error) }
+    waiting.append(found.search(photos, folder)) catch error {
+      found.unlisted.push(Unlisted { name: folder, error })
+    }
   }
 
-  found.names.sort()
+  found.pictures.sort()
+  found.unlisted.sort_by(folder => folder.name[..])
   found
 }
 
@@ -48,7 +55,12 @@ fn Found.search(edit self, photos: io.Folder, folder: Str) -> List<Text> {
     path = if folder.is_empty() { name } else { "{folder}/{name}" }
     stat = photos.stat(path) catch error {
       // It may be a folder. If it's taken for a picture, reading it will tell.
-      if is_picture_name(name) { @names.push(path) } else { @add_unlisted(path, error) }
+      if is_picture_name(name) {
+        @pictures.push(path)
+      } else {
+        @unlisted.push(Unlisted { name: path, error })
+      }
+
       continue
     }
 
@@ -56,22 +68,17 @@ fn Found.search(edit self, photos: io.Folder, folder: Str) -> List<Text> {
       @folders.add(id_of(entry))
       subfolders.push(path)
     } else if is_picture_name(name) {
-      @names.push(path)
+      @pictures.push(path)
     }
   }
 
   subfolders
 }
 
-fn Found.add_unlisted(edit self, path: Str, take error: io.Error) {
-  @names.push(path)
-  @unlisted[path] = error
-}
-
 // Whether each picture's path in OUT was seen to hold no file, or else was noted as unchecked.
 pub spec fn Found.has_checked(self, out: io.Folder) -> Bool {
-  every name in @names {
-    @unlisted.has(name) or @unchecked.has(name) or any io.Folder.stat(folder, path) returned stat {
+  every name in @pictures {
+    @unchecked.has(name) or any io.Folder.stat(folder, path) returned stat {
       identical(folder, out) and path == name and stat?.kind is not some(:file)
     }
   }
@@ -81,16 +88,15 @@ pub spec fn Found.has_checked(self, out: io.Folder) -> Bool {
 // since a save never replaces one. If a path can't be looked up, a file may be there, so that
 // picture is noted as one that mustn't be saved.
 pub fn Found.first_to_replace(edit self, out: io.Folder) -> Text? {
-  claim @names == old @names and identical(@unlisted, old @unlisted)
+  claim @pictures == old @pictures and identical(@unlisted, old @unlisted)
   claim if result is none { @has_checked(out) }
   claim if result is some(first) {
-    @names.has(first) and any io.Folder.stat(folder, path) returned stat {
+    @pictures.has(first) and any io.Folder.stat(folder, path) returned stat {
       identical(folder, out) and path == first and stat?.kind is some(:file)
     }
   }
 
-  for name in @names {
-    if @unlisted.has(name) { continue }
+  for name in @pictures {
     stat = out.stat(name) catch error {
       @unchecked[name] = error.reason
       continue

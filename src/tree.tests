@@ -13,8 +13,8 @@ test "pictures are found at any depth, in order of their whole paths" {
     "mugs-old/a.ppm", "mugs.ppm", "mugs/a.ppm", "mugs/b/c/a.ppm", "set.ppm/B.PPM", "z.ppm",
   ]
   photos = photos_with(paths + [".trash/a.ppm", "mugs/.old/b/a.ppm", "mugs/._a.ppm", "notes/a.txt"])
-  expect search_all(photos).names == paths
-  expect search_top(photos).names == ["mugs.ppm", "set.ppm", "z.ppm"]
+  expect search_all(photos).pictures == paths
+  expect search_top(photos).pictures == ["mugs.ppm", "set.ppm", "z.ppm"]
 }
 
 test "a link isn't entered, and is a picture just if it's named like one" {
@@ -22,15 +22,15 @@ test "a link isn't entered, and is a picture just if it's named like one" {
   file_details.make_symlink("mugs", "in/cups")
   file_details.make_symlink("mugs", "in/cups.ppm")
   file_details.make_symlink("..", "in/mugs/up")
-  expect search_all(photos).names == ["cups.ppm", "mugs/a.ppm"]
+  expect search_all(photos).pictures == ["cups.ppm", "mugs/a.ppm"]
 }
 
-test "a subfolder that can't be listed keeps its place, and the search goes on" {
+test "a subfolder that can't be listed is noted, and the search goes on" {
   photos = photos_with(["a/a.ppm", "b/locked/a.ppm", "b/z.ppm", "c/a.ppm"])
   file_details.chmod("in/b/locked", 0)
   found = search_all(photos)
-  expect found.names == ["a/a.ppm", "b/locked", "b/z.ppm", "c/a.ppm"]
-  expect found.unlisted == Map.of_pairs([("b/locked", photos.error("b/locked", :denied))])
+  expect found.pictures == ["a/a.ppm", "b/z.ppm", "c/a.ppm"]
+  expect found.unlisted == [Unlisted { name: "b/locked", error: photos.error("b/locked", :denied) }]
 }
 
 table Part | text: Str {
@@ -58,7 +58,7 @@ test "in any tree, just the pictures with nothing hidden in their paths are foun
     if leaf.is_picture and not parts.has(:hidden) { pictures.add(path) }
   }
 
-  expect search_all(photos_with(paths)).names == pictures.keys().sorted()
+  expect search_all(photos_with(paths)).pictures == pictures.keys().sorted()
 }
 
 test "a picture's folders are made, or it's told why not" {
@@ -99,6 +99,6 @@ test "there's no way to an original below a subfolder that couldn't be listed" {
   file_details.chmod("in/mugs", 0)
   found = search_all(photos)
   file_details.chmod("in/mugs", 0x1ff)
-  expect found.names == ["mugs"]
+  expect found.pictures.is_empty() and found.unlisted.map(folder => folder.name) == ["mugs"]
   expect found.make_way(io.Folder.open_to_edit("."), "in/mugs/blue/a.ppm") fails OriginalInTheWay {}
 }
