@@ -2,13 +2,14 @@
 import io
 import runtime
 import ./backdrop { NoProduct }
+import ./destination { Blocked, Destination }
 import ./highlights { Allowance }
 import ./pieces { Original }
 import ./ppm
 import ./recipe { Recipe }
 import ./report { Outcome, describe }
 import ./steady
-import ./tree { Found, OriginalInTheWay }
+import ./tree { Found }
 import ./whole
 
 // Everything that's settled before the first picture is touched.
@@ -16,38 +17,15 @@ pub data Batch {
   recipe: Recipe,
   allowance: Allowance,
   photos: io.Folder,
-  out: io.Folder,
-  subfolders: Bool,
   found: Found,
-}
-
-// This comes just before each save, so that a damaged picture leaves no empty folder.
-fn Batch.make_way(self, name: Str) {
-  claim if not @subfolders {
-    succeeds == not @found.unchecked.has(name) and io.Folder.make_folders never called
-  }
-
-  if @found.unchecked.get(name) is some(reason) { fail @out.error(name, reason) }
-  if @subfolders { @found.make_way(@out, name) }
-}
-
-spec fn Batch.has_made_way(self, name: Str) -> Bool {
-  not @found.unchecked.has(name)
-    and (not @subfolders
-      or any Found.make_way(found, folder, path) returned _ {
-        identical(found, @found) and identical(folder, @out) and path == name
-      })
+  out: Destination,
 }
 
 // The error may name a link that's on the way to the picture, in PHOTOS or in OUT.
 fn Batch.failed_by(self, name: Str, error: io.Error) -> Outcome {
-  paths = [@photos.name_of(name), @out.name_of(name)]
+  paths = [@photos.name_of(name), @out.folder.name_of(name)]
   path = paths.first_where(picture => picture.starts_with("{error.path}/")) else error.path
   :failed(describe(io.Error { ..error, path }))
-}
-
-fn Batch.refuse_to_replace(self, name: Str) -> Outcome {
-  :failed("{@out.name_of(name)}: it's one of the originals, so it can't be replaced")
 }
 
 // Why a picture wasn't done in pieces. Nothing is known to be wrong with it, so it needs another
@@ -63,11 +41,11 @@ pub fn Batch.adjust_in_pieces(self, name: Str) -> Outcome fails PutOff {
   claim before Original.adjust(_, steps, allowance, folder, path) {
     Recipe { steps } == @recipe
       and allowance == @allowance
-      and identical(folder, @out)
+      and identical(folder, @out.folder)
       and path == name
   }
 
-  claim before Original.adjust(_) { @has_made_way(name) }
+  claim before Original.adjust(_) { @out.has_made_way(name) }
   claim every Original.adjust returned saved {
     succeeds and result is :written(easing, none) and easing == saved.easing
   }
@@ -84,9 +62,9 @@ pub fn Batch.adjust_in_pieces(self, name: Str) -> Outcome fails PutOff {
     // but it hands each read and write to another thread, and a batch takes half as long again.
     survey_bytes = highlights.survey_bytes(@allowance, original.pixel_count())
     _room = runtime.reserve(Size.of(survey_bytes) else fail PutOff.no_room) else fail PutOff.no_room
-    @make_way(name)
+    @out.make_way(name)
     {
-      :written(original.adjust(@recipe.steps, @allowance, @out, name).easing, none)
+      :written(original.adjust(@recipe.steps, @allowance, @out.folder, name).easing, none)
     } catch io.Error { reason: :changed, .. } {
       steady.wait(@photos, name)
       fail PutOff.changed
@@ -94,7 +72,7 @@ pub fn Batch.adjust_in_pieces(self, name: Str) -> Outcome fails PutOff {
   } catch e {
     match e {
       io.Error(error) => @failed_by(name, error)
-      OriginalInTheWay(_) => @refuse_to_replace(name)
+      Blocked(blocked) => :failed("{@out.folder.name_of(name)}: {blocked.message()}")
       PutOff(reason) => fail reason
     }
   }
@@ -108,13 +86,13 @@ pub fn Batch.adjust_whole(self, name: Str) -> Outcome {
   }
 
   claim before io.Folder.save(folder, path, bytes) {
-    identical(folder, @out)
+    identical(folder, @out.folder)
       and path == name
       and last whole.adjust returned adjusted
       and adjusted.file == bytes
   }
 
-  claim before io.Folder.save(_) { @has_made_way(name) }
+  claim before io.Folder.save(_) { @out.has_made_way(name) }
   claim if result is :written(easing, warning) {
     io.Folder.save returned _
       and last whole.adjust returned adjusted
@@ -126,8 +104,8 @@ pub fn Batch.adjust_whole(self, name: Str) -> Outcome {
 
   {
     adjusted = whole.adjust(@recipe, @allowance, steady.read(@photos, name))
-    @make_way(name)
-    @out.save(name, adjusted.file)
+    @out.make_way(name)
+    @out.folder.save(name, adjusted.file)
     warning = adjusted.doubt.map(doubt => "{@photos.name_of(name)}: {doubt.message()}")
     :written(adjusted.easing, warning)
   } catch e {
@@ -135,7 +113,7 @@ pub fn Batch.adjust_whole(self, name: Str) -> Outcome {
       io.Error(error) => @failed_by(name, error)
       ppm.Problem(problem) => :failed("{@photos.name_of(name)}: {problem.message}")
       NoProduct(_) => :failed("{@photos.name_of(name)}: the whole picture is backdrop")
-      OriginalInTheWay(_) => @refuse_to_replace(name)
+      Blocked(blocked) => :failed("{@out.folder.name_of(name)}: {blocked.message()}")
     }
   }
 }

@@ -4,7 +4,7 @@
 // the pictures whose brightening had to be reduced.
 import cli
 import io
-import ./batch { Batch }
+import ./destination { Destination, Refusal }
 import ./options { Options }
 import ./report { describe, print_message }
 import ./rounds { adjust_all }
@@ -19,7 +19,7 @@ claim never uses files except [
   io.Folder.save_with,
 ]
 
-claim never uses io.Folder.make_folders except [Batch.make_way]
+claim never uses io.Folder.make_folders except [Destination.make_way]
 claim before io.Folder.make_folders(_) { io.is_same_file returned false }
 claim before io.Folder.save(_, _, _, _, _) { io.is_same_file returned false }
 claim before io.Folder.save_with(_) { io.is_same_file returned false }
@@ -51,7 +51,8 @@ pub fn main() -> u8 {
   batch = prepare(options) catch e {
     match e {
       io.Error(error) => print_message(describe(error))
-      CannotStart(refusal) => print_message(refusal.message)
+      CannotStart(mistake) => print_message(mistake.message)
+      Refusal(refusal) => print_message(refusal.message())
     }
 
     return cannot_start_code

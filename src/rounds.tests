@@ -1,5 +1,6 @@
 import io
 import system { FakeDisk }
+import ./destination
 import ./highlights { Easing }
 import ./recipe
 import ./scenes/helpers { plain_picture }
@@ -9,13 +10,13 @@ with Fs, Disk, FileInfo, FileControl = FakeDisk.new()
 
 // A batch of one picture, from `in` to `out`, in which no pixel may burn.
 fn batch_of(name: Str, recipe_text: Str) -> Batch {
+  found = Found { pictures: [name] }
   Batch {
     recipe: recipe.parse(recipe_text),
     allowance: 0,
     photos: io.Folder.open_to_read("in"),
-    out: io.Folder.open_or_create("out"),
-    subfolders: false,
-    found: Found { pictures: [name] },
+    found,
+    out: destination.trusted("out", found, subfolders: false),
   }
 }
 

@@ -3,7 +3,7 @@ import system { FakeDisk }
 
 with Fs, Disk, FileInfo, FileControl = FakeDisk.new()
 
-fn photos_with(paths: [Text]) -> io.Folder {
+pub fn photos_with(paths: [Text]) -> io.Folder {
   for path in paths { Fs.write_file("in/{path}", "") }
   io.Folder.open_or_create("in")
 }
@@ -59,46 +59,4 @@ test "in any tree, just the pictures with nothing hidden in their paths are foun
   }
 
   expect search_all(photos_with(paths)).pictures == pictures.keys().sorted()
-}
-
-test "a picture's folders are made, or it's told why not" {
-  found = search_all(photos_with(["mugs/blue/a.ppm"]))
-  out = io.Folder.open_or_create("out")
-  found.make_way(out, "a.ppm")
-  found.make_way(out, "mugs/blue/a.ppm")
-  expect out.walk(enter: _ => true).map(entry => entry.name) == ["mugs", "mugs/blue"]
-
-  out.save("note", "a file")
-  file_details.make_symlink("../in/mugs", "out/link")
-  below = each("a.ppm", "blue/a.ppm")
-  for (name, reason) in [("note/{below}", system.FsError.not_folder), ("link/{below}", :link)] {
-    failure = {
-      found.make_way(out, name)
-      ""
-    } catch io.Error(error) {
-      error.unquoted()
-    }
-
-    expect failure == out.error(name, reason).unquoted()
-  }
-}
-
-test "there's no way to a path that holds an original" {
-  found = search_all(photos_with(["a.ppm", "mugs/a.ppm", "mugs/blue/a.ppm", ".new/a.ppm"]))
-  (above, below) = (io.Folder.open_to_edit("."), io.Folder.open_to_edit("in/mugs"))
-  expect found.make_way(above, each("in/a.ppm", "in/mugs/a.ppm")) fails OriginalInTheWay {}
-  expect found.make_way(below, each("a.ppm", "blue/a.ppm")) fails OriginalInTheWay {}
-
-  found.make_way(above, "mugs/a.ppm")
-  found.make_way(below, "b.ppm")
-  found.make_way(io.Folder.open_to_edit("in/.new"), "a.ppm")
-}
-
-test "there's no way to an original below a subfolder that couldn't be listed" {
-  photos = photos_with(["mugs/blue/a.ppm"])
-  file_details.chmod("in/mugs", 0)
-  found = search_all(photos)
-  file_details.chmod("in/mugs", 0x1ff)
-  expect found.pictures.is_empty() and found.unlisted.map(folder => folder.name) == ["mugs"]
-  expect found.make_way(io.Folder.open_to_edit("."), "in/mugs/blue/a.ppm") fails OriginalInTheWay {}
 }
