@@ -7,7 +7,7 @@ import ./highlights { Allowance }
 import ./pieces { Original }
 import ./ppm
 import ./recipe { Recipe }
-import ./report { Outcome, describe }
+import ./report { Outcome }
 import ./steady
 import ./tree { Found }
 import ./whole
@@ -21,11 +21,30 @@ pub data Batch {
   out: Destination,
 }
 
-// The error may name a link that's on the way to the picture, in PHOTOS or in OUT.
-fn Batch.failed_by(self, name: Str, error: io.Error) -> Outcome {
+// Reports a picture by its whole path, in PHOTOS or in OUT, even if the trouble was at a link on
+// the way to it.
+pub fn Batch.failed_at(self, name: Str, place: Str, reason: Str) -> Outcome {
   paths = [@photos.name_of(name), @out.folder.name_of(name)]
-  path = paths.first_where(picture => picture.starts_with("{error.path}/")) else error.path
-  :failed(describe(io.Error { ..error, path }))
+  path = paths.first_where(picture => picture.starts_with("{place}/")) else place
+  :failed("{path}: {reason}")
+}
+
+// Turns each trouble that a picture can meet into its outcome.
+inline fn Batch.outcome_of<E>(
+  self,
+  name: Str,
+  adjust: fn() -> Outcome fails io.Error | ppm.Problem | NoProduct | Blocked | E,
+) -> Outcome fails E {
+  adjust() catch trouble {
+    (original, target) = (@photos.name_of(name), @out.folder.name_of(name))
+    match trouble {
+      io.Error(error) => @failed_at(name, error.path, "{error.reason}")
+      ppm.Problem(problem) => @failed_at(name, original, problem.message)
+      NoProduct(_) => @failed_at(name, original, "the whole picture is backdrop")
+      Blocked(blocked) => @failed_at(name, target, blocked.message())
+      else => fail trouble
+    }
+  }
 }
 
 // Why a picture wasn't done in pieces. Nothing is known to be wrong with it, so it needs another
@@ -55,7 +74,7 @@ pub fn Batch.adjust_in_pieces(self, name: Str) -> Outcome fails PutOff {
   // Whether a pixel is backdrop may turn out to depend on the last row.
   if @recipe.backdrop is not none { fail PutOff.needs_whole }
 
-  {
+  @outcome_of(name, () => {
     original = Original.open(@photos, name) else fail PutOff.needs_whole
 
     // Running out of memory here would end the program. `tasks.isolated` would prevent that too,
@@ -69,13 +88,7 @@ pub fn Batch.adjust_in_pieces(self, name: Str) -> Outcome fails PutOff {
       steady.wait(@photos, name)
       fail PutOff.changed
     }
-  } catch e {
-    match e {
-      io.Error(error) => @failed_by(name, error)
-      Blocked(blocked) => :failed("{@out.folder.name_of(name)}: {blocked.message()}")
-      PutOff(reason) => fail reason
-    }
-  }
+  })
 }
 
 pub fn Batch.adjust_whole(self, name: Str) -> Outcome {
@@ -102,18 +115,11 @@ pub fn Batch.adjust_whole(self, name: Str) -> Outcome {
     io.Folder.save never returned _
   }
 
-  {
+  @outcome_of(name, () => {
     adjusted = whole.adjust(@recipe, @allowance, steady.read(@photos, name))
     @out.make_way(name)
     @out.folder.save(name, adjusted.file)
     warning = adjusted.doubt.map(doubt => "{@photos.name_of(name)}: {doubt.message()}")
     :written(adjusted.easing, warning)
-  } catch e {
-    match e {
-      io.Error(error) => @failed_by(name, error)
-      ppm.Problem(problem) => :failed("{@photos.name_of(name)}: {problem.message}")
-      NoProduct(_) => :failed("{@photos.name_of(name)}: the whole picture is backdrop")
-      Blocked(blocked) => :failed("{@out.folder.name_of(name)}: {blocked.message()}")
-    }
-  }
+  })
 }

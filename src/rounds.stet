@@ -62,7 +62,7 @@ fn third_round(batch: Batch, earlier: [Outcome?]) -> List<Outcome> {
     name = names[index]
     batch.adjust_in_pieces(name) catch PutOff(_) {
       tasks.isolated(() => batch.adjust_whole(name)) catch stop {
-        :failed("{batch.photos.name_of(name)}: {stop}")
+        batch.failed_at(name, batch.photos.name_of(name), "{stop}")
       }
     }
   })
