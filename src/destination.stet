@@ -62,7 +62,7 @@ pub fn Destination.open(options: Options, found: Found) -> Destination {
     folder: out,
     subfolders: options.subfolders,
     original_folders: found.folders,
-    unchecked: if options.replace { Map() } else { refuse_files_at(out, found.pictures) },
+    unchecked: if options.replace { Map() } else { check_paths_are_free(out, found.pictures) },
   }
 }
 
@@ -85,7 +85,7 @@ spec fn are_checked(out: io.Folder, pictures: [Text], unchecked: Map<Text, FsErr
 // Fails for the first picture that has a file at its path in OUT. A folder or a link doesn't count,
 // since a save never replaces one. Returns the pictures whose paths couldn't be looked up, which
 // mustn't be saved, since a file may be there.
-fn refuse_files_at(out: io.Folder, pictures: [Text]) -> Map<Text, FsError> {
+fn check_paths_are_free(out: io.Folder, pictures: [Text]) -> Map<Text, FsError> {
   claim if succeeds { are_checked(out, pictures, result) }
   claim if fails {
     any io.Folder.stat(folder, name) returned stat {
