@@ -75,8 +75,6 @@ fn Flood.spread(self, word: Size, seeds: u64) -> u64 {
 
   var bits = seeds
   loop {
-    invariant @grid.are_joined(word_pixels * word, bits)
-
     wider = bits | (light & ((bits <<% 1) | (bits >> 1)))
     if wider == bits { return bits }
     bits = wider

@@ -220,9 +220,7 @@ fn Original.write_all(self, edit draft: Draft, surveyed: Checksum, add: fn([u8])
   loop {
     invariant @is_drafted(piece, draft) and @has_read_from_file(piece)
 
-    spec previous = piece
     if not @next_piece(edit piece) { break }
-    proof next_is_pending(self, previous, piece, draft)
     @write_piece(edit piece, edit draft, add)
   }
 

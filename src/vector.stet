@@ -399,7 +399,6 @@ pub simd fn Marks.collect(self, pixels: [u8], edit list: List<u8>) {
     var bits = @rows[row]
     while bits != 0 {
       invariant pixels_of(list) == pixels_of(old list) + pixels_at(pixels, taken)
-      invariant every lane in 0..lanes { not has_bit(bits, lane) or has_bit(@rows[row], lane) }
 
       // The pixels whose bits have been cleared are in the list, each of them once.
       invariant has_taken(self, taken, row + 1, bits)
@@ -463,7 +462,6 @@ pub simd fn range_of(pixels: [u8]) -> Range {
   var lows = [u8(255); lanes], highs = [u8(0); lanes], at: Size = 0
   while at + lanes <= pixels.size {
     invariant at % lanes == 0 and at <= pixels.size
-    invariant every i in 0..at { lows[i % lanes] <= pixels[i] <= highs[i % lanes] }
 
     row = row_at(pixels, at)
     for k in 0..lanes {

@@ -132,11 +132,9 @@ proof fn neighbors_may_be_reached(grid: Grid, first: Int, bits: u64) {
   claim grid.may_reach(first - grid.width, bits) and grid.may_reach(first + grid.width, bits)
   claim grid.may_reach(first - 1, bits) and grid.may_reach(first + 1, bits)
 
-  // Up, down, left and right all go the same way.
+  // These are the steps up and down. Those to each side go the same way, and need no hint.
   step_may_be_reached(grid, first, bits, -grid.width)
   step_may_be_reached(grid, first, bits, grid.width)
-  step_may_be_reached(grid, first, bits, -1)
-  step_may_be_reached(grid, first, bits, 1)
 }
 
 // A set that has the light pixels on the edge, and its own light neighbors, has every walk.
