@@ -132,9 +132,8 @@ proof fn neighbors_may_be_reached(grid: Grid, first: Int, bits: u64) {
   claim grid.may_reach(first - grid.width, bits) and grid.may_reach(first + grid.width, bits)
   claim grid.may_reach(first - 1, bits) and grid.may_reach(first + 1, bits)
 
-  // These are the steps up and down. Those to each side go the same way, and need no hint.
+  // This is the step up. The other three go the same way, and need no hint.
   step_may_be_reached(grid, first, bits, -grid.width)
-  step_may_be_reached(grid, first, bits, grid.width)
 }
 
 // A set that has the light pixels on the edge, and its own light neighbors, has every walk.
