@@ -1,6 +1,8 @@
 // These tests run the real main, from start to end. Those of each rule are in scenes/.
 import server/scenarios { CommandResult, read_file, run_command, write_file }
-import ./scenes/helpers { eased, mug, refused, vase, with_drawings, with_mug_and_vase }
+import ./scenes/helpers {
+  eased, mug, refused, vase, with_drawings, with_mug_and_vase, would_replace,
+}
 
 test "every picture is adjusted, and the originals stay" with scenarios {
   with_mug_and_vase(() => {
@@ -9,6 +11,23 @@ test "every picture is adjusted, and the originals stay" with scenarios {
     expect read_file("out/vase.PPM") == "P6\n2 1\n255\n22?KXd"
     expect read_file("out/prices.txt") is none
     expect read_file("in/mug.ppm") == mug and read_file("in/vase.PPM") == vase
+  })
+}
+
+const demo = embed "../demo/"
+
+test "the examples in README.md run as shown" with scenarios {
+  scenarios.run(main, autostart: false, () => {
+    for (name, contents) in demo { write_file("demo/{name}", contents) }
+    line = "plate.ppm: brightening reduced to 62% (burned pixels: 3 at 100%, 0 allowed)\n"
+    first = CommandResult { stdout: line, stderr: "adjust: wrote 2 of 2 pictures\n" }
+    command = "demo/spring.recipe demo/photos tmp/spring"
+    expect run_command(command) == first
+    expect run_command(command) == would_replace("tmp/spring/mug.ppm")
+    expect run_command("{command} --replace") == first
+    expect run_command("demo/spring.recipe demo tmp/all --subfolders")
+      == CommandResult { ..first, stdout: "photos/{line}" }
+    expect read_file("tmp/all/photos/mug.ppm") is not none
   })
 }
 

@@ -87,6 +87,10 @@ pub fn refused(message: Str) -> CommandResult {
   CommandResult { exit_code: 2, stderr: "adjust: {message}\n" }
 }
 
+pub fn would_replace(path: Str) -> CommandResult {
+  refused("{path} would be replaced; check that it isn't an original, then add --replace")
+}
+
 // Everything below a folder, whether it's a file or not.
 pub fn paths_in(folder: Path) -> List<Text> {
   io.walk(folder, _ => true).map(entry => entry.name).sorted()

@@ -3,12 +3,8 @@ import file_details
 import io
 import server/scenarios { CommandResult, read_file, run_command, write_file }
 import ./helpers {
-  Place, drawn, eased, everything, mug, refused, vase, with_drawings, with_earlier_result,
-  with_mug_and_vase,
-}
-
-fn would_replace(path: Str) -> CommandResult {
-  refused("{path} would be replaced; check that it isn't an original, then add --replace")
+  Place, drawn, eased, everything, mug, vase, with_drawings, with_earlier_result, with_mug_and_vase,
+  would_replace,
 }
 
 test "a second run needs --replace, and then goes as the first did" with scenarios {
