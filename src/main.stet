@@ -19,6 +19,7 @@ claim never uses files except [
   io.Folder.save_with,
 ]
 
+claim never uses io.Folder.open_or_create except [Destination.open]
 claim never uses io.Folder.make_folders except [Destination.make_way]
 claim before io.Folder.make_folders(_) { io.is_same_file returned false }
 claim before io.Folder.save(_, _, _, _, _) { io.is_same_file returned false }

@@ -37,11 +37,10 @@ pub fn prepare(options: Options) -> Batch {
     }
   }
 
+  claim before Destination.open(given, _) { identical(given, options) }
   claim if succeeds {
-    any Destination.open(given, searched) returned opened {
-      identical(given, options)
-        and identical(searched, result.found)
-        and identical(opened, result.out)
+    any Destination.open(_, searched) returned opened {
+      identical(searched, result.found) and identical(opened, result.out)
     }
   }
 
