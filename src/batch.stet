@@ -36,12 +36,11 @@ inline fn Batch.outcome_of<E>(
   adjust: fn() -> Outcome fails io.Error | ppm.Problem | NoProduct | Blocked | E,
 ) -> Outcome fails E {
   adjust() catch trouble {
-    (original, target) = (@photos.name_of(name), @out.folder.name_of(name))
     match trouble {
       io.Error(error) => @failed_at(name, error.path, "{error.reason}")
-      ppm.Problem(problem) => @failed_at(name, original, problem.message)
-      NoProduct(_) => @failed_at(name, original, "the whole picture is backdrop")
-      Blocked(blocked) => @failed_at(name, target, blocked.message())
+      ppm.Problem(problem) => @failed_at(name, @photos.name_of(name), problem.message)
+      NoProduct(_) => @failed_at(name, @photos.name_of(name), "the whole picture is backdrop")
+      Blocked(blocked) => @failed_at(name, @out.folder.name_of(name), blocked.message())
       else => fail trouble
     }
   }
